@@ -1,0 +1,60 @@
+// A design: the links of the grid that carry a beam, and where beams cross without joining.
+import ./grid { Axis, Direction, Point, Sixths }
+
+// A beam that's one grid step long. It runs forward along its axis.
+pub data Link { from: Point, axis: Axis }
+
+pub fn Link.to(self) -> Point { @from.moved(@axis.forward()) }
+
+pub fn Link.forward(self) -> Step { Step { from: @from, direction: @axis.forward() } }
+
+pub fn Link.turned(self, sixths: Sixths) -> Link {
+  Step { from: @from.turned(sixths), direction: @axis.forward().turned(sixths) }.link()
+}
+
+// A walk along one link, in either of its directions.
+pub data Step { from: Point, direction: Direction }
+
+pub fn Step.to(self) -> Point { @from.moved(@direction) }
+
+pub fn Step.reversed(self) -> Step { Step { from: @to(), direction: @direction.opposite() } }
+
+pub fn Step.link(self) -> Link {
+  Link { from: if @direction.sign > 0 { @from } else { @to() }, axis: @direction.axis }
+}
+
+// A place where links are fixed to each other. A point of the grid is one node, unless it's an
+// overpass. That has a separate node for each axis, which `strand` names.
+pub data Node { at: Point, strand: Axis? }
+
+pub data Network {
+  links: Set<Link> = Set(),
+  overpasses: Map<Point, Axis> = Map(),  // the axis of the beam that's on top
+}
+
+pub fn Network.node(self, at: Point, axis: Axis) -> Node {
+  Node { at, strand: if @overpasses.has(at) { axis } else { none } }
+}
+
+pub fn Network.has(self, step: Step) -> Bool { @links.has(step.link()) }
+
+pub fn Network.departure(self, step: Step) -> Node { @node(step.from, step.direction.axis) }
+
+pub fn Network.arrival(self, step: Step) -> Node { @node(step.to(), step.direction.axis) }
+
+// The directions in which beams leave a point.
+pub fn Network.arms(self, at: Point) -> List<Direction> {
+  Direction.all.filter(direction => @has(Step { from: at, direction }))
+}
+
+pub fn Network.steps_from(self, node: Node) -> List<Step> {
+  steps = @arms(node.at).map(direction => Step { from: node.at, direction })
+  steps.filter(step => @departure(step) == node)
+}
+
+// Every point of the grid that a beam touches.
+pub fn Network.points(self) -> Set<Point> {
+  var points = Set<Point>()
+  for link in @links { points.extend([link.from, link.to()]) }
+  points
+}
