@@ -1,0 +1,6 @@
+# The Penrose triangle.
+    o
+   / \
+  /   \
+ /     \
+o-------o

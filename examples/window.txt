@@ -1,0 +1,6 @@
+# A flat frame, which a carpenter could build.
+    o-------o
+   /       /
+  /   .   /
+ /       /
+o-------o
