@@ -74,6 +74,8 @@ pub fn Point.moved(self, direction: Direction, steps: Int = 1) -> Point {
   }
 }
 
+pub fn Point.scaled(self, factor: Int) -> Point { Point { u: @u * factor, v: @v * factor } }
+
 // Turns the point about the origin.
 pub fn Point.turned(self, sixths: Sixths) -> Point {
   origin.moved(Direction.east.turned(sixths), @u).moved(Direction.north_west.turned(sixths), @v)
