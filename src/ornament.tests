@@ -1,0 +1,72 @@
+import ./drawing
+import ./samples
+
+// Reads the polygons of one tone back from the text of the SVG.
+fn read_polygons(image: Str, face: Axis) -> List<List<Spot>> {
+  lines = image.lines()
+  line = lines.first_where(each => each.contains("{face.name}-faces")) else panic("no such path")
+  path_data = (line.cut_text(` d="`).1 else panic("no path data")).cut('"').0
+  path_data.split('Z').filter(part => not part.is_empty()).map(part => {
+    part.trim_prefix("M").words().map(pair => {
+      [x, y] = pair.split(',').filter_map(digits => digits.to_float()) else panic("not a pair")
+      Spot { x, y }
+    })
+  })
+}
+
+// How many times the polygons go counterclockwise around a spot.
+fn winding(outlines: [List<Spot>], spot: Spot) -> Int {
+  var turns = 0
+  for corners in outlines {
+    for i, a in corners {
+      b = corners[(i + 1) % corners.size]
+      if (a.y < spot.y) != (b.y < spot.y)
+          and a.x + (b.x - a.x) * (spot.y - a.y) / (b.y - a.y) > spot.x {
+        turns += if b.y < a.y { 1 } else { -1 }
+      }
+    }
+  }
+
+  turns
+}
+
+test "the SVG covers each small triangle once in its own tone, and never in another" (seed: Int) {
+  painted = picture.paint(samples.scribble(seed), 3)
+  image = Ornament(painted, Palette {}).to_svg()
+  for face in Axis.all {
+    outlines = read_polygons(image, face)
+    for u in -6..16 {
+      for v in -6..16 {
+        for points_up in [true, false] {
+          corner = Spot.of(Point { u, v })
+          inside = Spot { x: corner.x + 5.0, y: corner.y + if points_up { -3.0 } else { 3.0 } }
+          is_shown = painted.get(Triangle { corner: Point { u, v }, points_up })?.face == face
+          expect winding(outlines, inside) == if is_shown { 1 } else { 0 }
+        }
+      }
+    }
+  }
+}
+
+test "a lone beam is drawn with the nine edges of a box" {
+  expect edges(picture.paint(drawing.parse("o---o---o"), 4)).size == 9
+}
+
+test "the Penrose triangle is three bent bands, drawn with twelve lines" {
+  painted = picture.paint(drawing.parse(samples.triangle), 4)
+  expect polygons(boundary(painted, each(Axis.all))).size == 1
+  expect edges(painted).size == 12
+}
+
+test "the beam on top of an overpass keeps all of its edges" {
+  crossing = drawing.parse("""
+          o
+         /
+    o-------o
+       /
+      o
+    """)
+  top_beam = network.Network { links: crossing.links.filter(link => link.axis == :x) }
+  crossing_edges = edges(picture.paint(crossing, 4))
+  expect edges(picture.paint(top_beam, 4)).all(edge => crossing_edges.has(edge))
+}

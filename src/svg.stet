@@ -1,0 +1,55 @@
+// The little of SVG that the ornament and its key both need.
+import markup
+import ./grid { Point }
+
+// The length of a cube's edge in the picture, in pixels.
+pub const cube_edge = 10.0
+
+// A place in an SVG image, where y grows downward.
+pub data Spot { x: F64, y: F64 }
+
+// Where a point of the picture's fine grid is drawn.
+pub fn Spot.of(point: Point) -> Spot {
+  Spot { x: F64(point.column()) * cube_edge / 2.0, y: F64(point.row()) * cube_edge * 0.75.sqrt() }
+}
+
+pub data Bounds { left: F64, top: F64, width: F64, height: F64 }
+
+pub fn Bounds.around(spots: [Spot], margin: F64) -> Bounds {
+  require not spots.is_empty()
+
+  var low = spots[0], high = spots[0]
+  for spot in spots {
+    low = Spot { x: min(low.x, spot.x), y: min(low.y, spot.y) }
+    high = Spot { x: max(high.x, spot.x), y: max(high.y, spot.y) }
+  }
+
+  Bounds {
+    left: low.x - margin,
+    top: low.y - margin,
+    width: high.x - low.x + 2.0 * margin,
+    height: high.y - low.y + 2.0 * margin,
+  }
+}
+
+pub fn Bounds.view_box(self) -> Text { [@left, @top, @width, @height].map(number).join(" ") }
+
+pub fn number(value: F64) -> Text { value.round_to(2).to_fixed(2).without_trailing_zeros() }
+
+// The path data for a line through the spots.
+pub fn polyline(spots: [Spot]) -> Text {
+  "M" + spots.map(spot => "{number(spot.x)},{number(spot.y)}").join(" ")
+}
+
+pub fn polygon(corners: [Spot]) -> Text { polyline(corners) + "Z" }
+
+pub fn document(title: Str, bounds: Bounds, body: Html) -> Text {
+  image: Html = """
+    <svg xmlns="http://www.w3.org/2000/svg" viewBox="{bounds.view_box()}" width="{number(bounds.width)}" height="{number(bounds.height)}" stroke-linejoin="round" stroke-linecap="round">
+    <title>{title}</title>
+    {body}
+    </svg>
+
+    """
+  image.xml()
+}
