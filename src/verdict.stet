@@ -1,6 +1,7 @@
 // Adds up the movement around loops, and decides whether a design is impossible.
 import ./grid { Axis, Position }
-import ./network { Network, Node, Step }
+import ./network { Link, Network, Node, Step }
+import ./space { fits, is_displaced_by, is_loop }
 import ./survey
 
 // A loop that closes on the page, but in space ends `gap` steps from its start along each of the
@@ -22,14 +23,84 @@ fn climbing(steps: [Step]) -> List<Step> {
   if movement(steps, :x) >= 0 { steps } else { steps.reversed().map(step => step.reversed()) }
 }
 
-pub fn judge(network: Network) -> Verdict {
-  found = survey.explore(network)
-  var contradictions = List<Contradiction>()
-  for candidate in found.loops {
-    steps = climbing(candidate)
-    gap = movement(steps, :x)
-    if gap > 0 { contradictions.push(Contradiction { steps, gap }) }
+fn check_loop(network: Network, steps: [Step]) -> Bool {
+  claim if result { is_loop(network, steps) }
+
+  for i, step in steps {
+    invariant space.is_walk(network, steps[..i])
+
+    if not network.has(step) { return false }
+    if i > 0 and network.arrival(steps[i - 1]) != network.departure(step) { return false }
   }
 
-  Verdict { contradictions, loop_count: found.loops.size, pieces: found.pieces }
+  steps.last() is some(last) and network.arrival(last) == network.departure(steps[0])
+}
+
+fn check_link(network: Network, places: Map<Node, Position>, link: Link) -> Bool {
+  claim if result { space.link_fits(network, places, link) }
+
+  step = link.forward()
+  places[network.departure(step)].moved(step.direction) == places[network.arrival(step)]
+}
+
+pub spec fn is_contradiction(network: Network, found: Contradiction) -> Bool {
+  is_loop(network, found.steps) and is_displaced_by(found.steps, found.gap) and found.gap > 0
+}
+
+fn contradiction_in(network: Network, candidate: [Step]) -> Contradiction? {
+  claim if result is some(found) { is_contradiction(network, found) }
+
+  steps = climbing(candidate)
+  gap = movement(steps, :x)
+  if not (check_loop(network, steps)
+      and movement(steps, :y) == gap
+      and movement(steps, :z) == gap) {
+    panic("the survey found a loop that isn't one")
+  }
+
+  if gap > 0 { Contradiction { steps, gap } } else { none }
+}
+
+pub fn judge(network: Network) -> Verdict {
+  // Each contradiction is a loop of this design's beams that doesn't close in space.
+  claim every found in result.contradictions { is_contradiction(network, found) }
+
+  // A design that could be built, in whatever way, is never called impossible.
+  claim if result.is_impossible() {
+    every places: Map<Node, Position> { not fits(network, places) }
+  }
+
+  // If it isn't called impossible, all of its loops close, and not just those that were tried.
+  claim if not result.is_impossible() {
+    every steps: [Step] {
+      if is_loop(network, steps) { is_displaced_by(steps, 0) }
+    }
+  }
+
+  explored = survey.explore(network)
+  var contradictions = List<Contradiction>()
+  for candidate in explored.loops {
+    invariant every found in contradictions { is_contradiction(network, found) }
+
+    if contradiction_in(network, candidate) is some(found) { contradictions.push(found) }
+  }
+
+  if contradictions.is_empty() {
+    for link in network.links {
+      if not check_link(network, explored.places, link) { panic("the survey missed a loop") }
+    }
+
+    prove fits(network, explored.places)
+    prove every steps: [Step] {
+      if is_loop(network, steps) { is_displaced_by(steps, 0) }
+    } by {
+      space.loops_close(network, explored.places, steps)
+    }
+  } else {
+    prove every places: Map<Node, Position> { not fits(network, places) } by {
+      space.loops_close(network, places, contradictions[0].steps)
+    }
+  }
+
+  Verdict { contradictions, loop_count: explored.loops.size, pieces: explored.pieces }
 }

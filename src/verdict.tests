@@ -70,3 +70,14 @@ test "the verdict agrees with a model that looks for no loops" {
 
   expect 30 < impossible_count < 270  // Both answers were tried often.
 }
+
+test "the check refuses a walk that's empty, open, off the beams or turns at an overpass" {
+  var design = drawing.parse(samples.triangle)
+  steps = judge(design).contradictions[0].steps
+  expect check_loop(design, steps)
+  expect not check_loop(design, [])
+  expect not check_loop(design, steps[1..])
+  expect not check_loop(drawing.parse(samples.window), steps)
+  design.overpasses[grid.origin] = :y
+  expect not check_loop(design, steps)
+}
