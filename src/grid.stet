@@ -81,6 +81,9 @@ pub fn Point.turned(self, sixths: Sixths) -> Point {
   origin.moved(Direction.east.turned(sixths), @u).moved(Direction.north_west.turned(sixths), @v)
 }
 
+// The fewest steps that lead here from the origin.
+pub fn Point.radius(self) -> Int { max(max(@u.abs(), @v.abs()), (@u - @v).abs()) }
+
 // How far the point is to the right of the origin, in half steps.
 pub fn Point.column(self) -> Int { 2 * @u - @v }
 

@@ -5,10 +5,12 @@ import io
 import ./drawing { DrawingError }
 import ./ornament { Ornament, Palette }
 import ./picture
+import ./rosette { Recipe, Symmetry }
 
 // No number on the command line is above a million. Memory runs out long before that, so the limit
 // only keeps coordinates from overflowing.
 type Length = Int where 3 <= it <= 1_000_000
+type Radius = Int where 2 <= it <= 1_000_000
 
 // Joins isometric beams into ornaments, and finds the loops that could never close in space.
 data Options {
@@ -21,6 +23,13 @@ data Options {
 
 type Command =
   | draw(file: cli.FileOrDash)  // make an ornament from a drawing, or from standard input for -
+  | generate(Generate)          // invent an impossible ornament
+
+data Generate {
+  seed: Int = 1,           // the same seed gives the same design
+  symmetry: Symmetry = 3,  // how many times it repeats around its center: 2, 3 or 6
+  radius: Radius = 5,      // how far it may reach from its center, in grid steps
+}
 
 Options is cli.Cli {
   command as "COMMAND",
@@ -38,6 +47,8 @@ fn Options.palette(self) -> Palette {
 fn run(options: Options) {
   design = match options.command {
     :draw(file) => drawing.parse(io.reader_or_stdin(file.path()).read_all().utf8_lossy())
+    :generate(Generate { seed, symmetry, radius }) =>
+      rosette.generate(Recipe { seed, symmetry, radius })
   }
 
   art = Ornament(picture.paint(design, options.length), options.palette())

@@ -38,3 +38,15 @@ test "a mistake is explained, and nothing is written" with scenarios {
     expect read_file("a/ornament.svg") is none
   })
 }
+
+test "a seed always gives the same ornament" with scenarios {
+  with_tool(() => {
+    for arguments in ["--seed 7 -o a", "--seed 7 -o b", "--seed 8 -o c"] {
+      expect run_command("generate --symmetry 6 {arguments}").exit_code == 0
+    }
+
+    expect saved("a/ornament.svg") == saved("b/ornament.svg")
+    expect saved("a/ornament.svg") != saved("c/ornament.svg")
+    expect run_command("generate --symmetry 4 -o a").stderr.contains("has to be 2, 3 or 6")
+  })
+}

@@ -47,6 +47,12 @@ pub fn Network.arms(self, at: Point) -> List<Direction> {
   Direction.all.filter(direction => @has(Step { from: at, direction }))
 }
 
+// Says whether two or three beams run straight through a point, and no beam ends there.
+pub fn Network.is_crossing(self, at: Point) -> Bool {
+  arms = @arms(at)
+  arms.size >= 4 and arms.all(arm => arms.has(arm.opposite()))
+}
+
 pub fn Network.steps_from(self, node: Node) -> List<Step> {
   steps = @arms(node.at).map(direction => Step { from: node.at, direction })
   steps.filter(step => @departure(step) == node)

@@ -22,7 +22,7 @@ pub fn scribble(seed: Int) -> Network {
 
   for point in scribbled.points() {
     arms = scribbled.arms(point)
-    if arms.size >= 4 and arms.all(arm => arms.has(arm.opposite())) and rng.chance(0.7) {
+    if scribbled.is_crossing(point) and rng.chance(0.7) {
       scribbled.overpasses[point] = arms[rng.below(arms.size)].axis
     }
   }
