@@ -5,7 +5,9 @@ import io
 import ./drawing { DrawingError }
 import ./ornament { Ornament, Palette }
 import ./picture
+import ./report
 import ./rosette { Recipe, Symmetry }
+import ./verdict
 
 // No number on the command line is above a million. Memory runs out long before that, so the limit
 // only keeps coordinates from overflowing.
@@ -55,6 +57,7 @@ fn run(options: Options) {
   folder = options.out.path()
   io.make_folders(folder)
   io.save("{folder}/ornament.svg", art.to_svg())
+  Console.print(report.summary(verdict.judge(design)))
 }
 
 fn main() -> u8 {

@@ -50,3 +50,19 @@ test "a seed always gives the same ornament" with scenarios {
     expect run_command("generate --symmetry 4 -o a").stderr.contains("has to be 2, 3 or 6")
   })
 }
+
+test "the verdict is printed, and a drawing that could be built is still drawn" with scenarios {
+  with_tool(() => {
+    expect run_command("draw triangle.txt -o a") == CommandResult {
+      stdout: """
+        Impossible: 1 of 1 independent loop can't close in space.
+        Loop 1, in 1 place: +2y +2z +2x = (2, 2, 2)
+
+        """,
+    }
+
+    expect run_command("draw window.txt -o b")
+      == CommandResult { stdout: "Not impossible: every loop closes in space.\n" }
+    expect saved("b/ornament.svg").ends_with("</svg>\n")
+  })
+}

@@ -23,6 +23,8 @@ pub fn Step.link(self) -> Link {
   Link { from: if @direction.sign > 0 { @from } else { @to() }, axis: @direction.axis }
 }
 
+pub fn walked_back(steps: [Step]) -> List<Step> { steps.reversed().map(step => step.reversed()) }
+
 // A place where links are fixed to each other. A point of the grid is one node, unless it's an
 // overpass. That has a separate node for each axis, which `strand` names.
 pub data Node { at: Point, strand: Axis? }

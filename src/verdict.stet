@@ -20,7 +20,7 @@ fn movement(steps: [Step], axis: Axis) -> Int { steps.sum(step => step.direction
 
 // The same loop, walked in whichever direction doesn't end farther from the viewer.
 fn climbing(steps: [Step]) -> List<Step> {
-  if movement(steps, :x) >= 0 { steps } else { steps.reversed().map(step => step.reversed()) }
+  if movement(steps, :x) >= 0 { steps } else { network.walked_back(steps) }
 }
 
 fn check_loop(network: Network, steps: [Step]) -> Bool {
