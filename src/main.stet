@@ -3,6 +3,7 @@ import cli
 import colors { Color }
 import io
 import ./drawing { DrawingError }
+import ./key
 import ./ornament { Ornament, Palette }
 import ./picture
 import ./report
@@ -53,11 +54,14 @@ fn run(options: Options) {
       rosette.generate(Recipe { seed, symmetry, radius })
   }
 
+  judged = verdict.judge(design)
   art = Ornament(picture.paint(design, options.length), options.palette())
+  subject = key.Subject { design, pitch: options.length, palette: options.palette() }
   folder = options.out.path()
   io.make_folders(folder)
   io.save("{folder}/ornament.svg", art.to_svg())
-  Console.print(report.summary(verdict.judge(design)))
+  io.save("{folder}/key.svg", key.draw(subject, art, judged))
+  Console.print(report.summary(judged))
 }
 
 fn main() -> u8 {

@@ -1,19 +1,6 @@
 import ./drawing
 import ./samples
 
-// Reads the polygons of one tone back from the text of the SVG.
-fn read_polygons(image: Str, face: Axis) -> List<List<Spot>> {
-  lines = image.lines()
-  line = lines.first_where(each => each.contains("{face.name}-faces")) else panic("no such path")
-  path_data = (line.cut_text(` d="`).1 else panic("no path data")).cut('"').0
-  path_data.split('Z').filter(part => not part.is_empty()).map(part => {
-    part.trim_prefix("M").words().map(pair => {
-      [x, y] = pair.split(',').filter_map(digits => digits.to_float()) else panic("not a pair")
-      Spot { x, y }
-    })
-  })
-}
-
 // How many times the polygons go counterclockwise around a spot.
 fn winding(outlines: [List<Spot>], spot: Spot) -> Int {
   var turns = 0
@@ -34,7 +21,7 @@ test "the SVG covers each small triangle once in its own tone, and never in anot
   painted = picture.paint(samples.scribble(seed), 3)
   image = Ornament(painted, Palette {}).to_svg()
   for face in Axis.all {
-    outlines = read_polygons(image, face)
+    outlines = samples.read_polygons(image, "{face.name}-faces")
     for u in -6..16 {
       for v in -6..16 {
         for points_up in [true, false] {

@@ -13,6 +13,8 @@ pub fn Spot.of(point: Point) -> Spot {
   Spot { x: F64(point.column()) * cube_edge / 2.0, y: F64(point.row()) * cube_edge * 0.75.sqrt() }
 }
 
+pub fn Spot.shifted(self, right: F64, down: F64) -> Spot { Spot { x: @x + right, y: @y + down } }
+
 pub data Bounds { left: F64, top: F64, width: F64, height: F64 }
 
 pub fn Bounds.around(spots: [Spot], margin: F64) -> Bounds {
@@ -42,6 +44,21 @@ pub fn polyline(spots: [Spot]) -> Text {
 }
 
 pub fn polygon(corners: [Spot]) -> Text { polyline(corners) + "Z" }
+
+// Scales shapes that have the given bounds to fit a frame, and centers them in it.
+pub fn fitted(shapes: Html, bounds: Bounds, frame: Bounds) -> Html {
+  """
+    <svg x="{number(frame.left)}" y="{number(frame.top)}" width="{number(frame.width)}" height="{number(frame.height)}" viewBox="{bounds.view_box()}">
+    {shapes}
+    </svg>
+
+    """
+}
+
+// A line of text that starts at the spot.
+pub fn label(text: Str, at: Spot, size: Int) -> Html {
+  "<text x='{number(at.x)}' y='{number(at.y)}' font-size='{size}'>{text}</text>\n"
+}
 
 pub fn document(title: Str, bounds: Bounds, body: Html) -> Text {
   image: Html = """

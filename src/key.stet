@@ -1,0 +1,169 @@
+// Draws the key. It's a faded copy of the ornament with every contradiction traced on it, and then
+// a card for each shape of loop.
+import markup
+import unicode/wrapping
+import ./grid { Direction }
+import ./network { Network, Step }
+import ./ornament { Ornament, Palette }
+import ./picture { Pitch }
+import ./report { Family }
+import ./svg { Bounds, Spot, number }
+import ./verdict { Verdict }
+
+const page_width = 1200.0
+const margin = 40.0
+const inner_width = page_width - 2.0 * margin
+const heading_height = 140.0
+const max_map_height = 800.0
+const card_width = (inner_width - margin) / 2.0
+const figure_height = 200.0
+const line_height = 20.0
+const letter_width = 9.1  // in a monospace font of size 15
+
+const highlights: List<Text> = [
+  "#d7191c", "#1565d8", "#14873a", "#8e24aa", "#d97400", "#00838f", "#d81b8c", "#5d4037",
+]
+
+fn highlight(family: Family) -> Str { highlights[(family.number - 1) % highlights.size] }
+
+// The same loop, with most of what it encloses on its left.
+fn counterclockwise(steps: [Step]) -> List<Step> {
+  area = steps.sum(step => step.from.u * step.to().v - step.from.v * step.to().u)
+  if area >= 0 { steps } else { network.walked_back(steps) }
+}
+
+// The vector of length 1 that points to the left of a direction.
+fn left_of(direction: Direction) -> Spot {
+  ahead = Spot.of(grid.origin.moved(direction))
+  Spot { x: ahead.y / svg.cube_edge, y: -ahead.x / svg.cube_edge }
+}
+
+// How far inside the middle of its beams a loop is traced. Loops that share a beam usually get
+// different sides of it, or different lanes.
+fn inset(family: Family) -> F64 { svg.cube_edge * [0.5, 0.83, 0.17][(family.number - 1) % 3] }
+
+fn trace_corners(steps: [Step], pitch: Pitch, distance: F64) -> List<Spot> {
+  legs = report.legs_of(counterclockwise(steps))
+  List.filled_by(legs.size, i => {
+    before = left_of(legs[(i + legs.size - 1) % legs.size].direction)
+    after = left_of(legs[i].direction)
+    miter = distance / (1.0 + before.x * after.x + before.y * after.y)
+    Spot.of(legs[i].from.scaled(pitch))
+      .shifted(miter * (before.x + after.x), miter * (before.y + after.y))
+  })
+}
+
+fn traces(family: Family, pitch: Pitch) -> Html {
+  outlines =
+    family.members.map(found => svg.polygon(trace_corners(found.steps, pitch, inset(family))))
+  """
+    <path class="contradictions" fill="none" stroke="{highlight(family)}" stroke-width="3.2" d="{outlines.join("")}"/>
+
+    """
+}
+
+fn badge(family: Family, at: Spot, radius: F64) -> Html {
+  """
+    <g transform="translate({number(at.x)} {number(at.y)}) scale({number(radius / 10.0)})"><circle r="10" fill="{highlight(family)}" stroke="white"/><text y="4" font-size="11" font-weight="bold" fill="white" text-anchor="middle">{family.number}</text></g>
+
+    """
+}
+
+// Numbers the first loop of each family, beside a link that has no number yet if there's one.
+fn badges(families: [Family], pitch: Pitch) -> List<Html> {
+  var taken = Set<network.Link>()
+  families.map(family => {
+    steps = counterclockwise(family.members[0].steps)
+    step = steps.first_where(each => not taken.has(each.link())) else steps[0]
+    taken.add(step.link())
+    (from, to) = (Spot.of(step.from.scaled(pitch)), Spot.of(step.to().scaled(pitch)))
+    middle = Spot { x: (from.x + to.x) / 2.0, y: (from.y + to.y) / 2.0 }
+    left = left_of(step.direction)
+    badge(family, middle.shifted(inset(family) * left.x, inset(family) * left.y), 7.0)
+  })
+}
+
+// What the key is about, and how the ornament was drawn.
+pub data Subject { design: Network, pitch: Pitch, palette: Palette }
+
+fn loop_alone(subject: Subject, steps: [Step]) -> Ornament {
+  var beams = Network {}
+  for step in steps {
+    beams.links.add(step.link())
+    if subject.design.overpasses.get(step.from) is some(on_top) {
+      beams.overpasses[step.from] = on_top
+    }
+  }
+
+  Ornament(picture.paint(beams, subject.pitch), subject.palette)
+}
+
+data Card { shapes: Html, bottom: F64 }
+
+fn card(subject: Subject, family: Family, at: Spot) -> Card {
+  frame = Bounds { left: at.x, top: at.y + 48.0, width: card_width / 2.0, height: figure_height }
+  drawn = loop_alone(subject, family.members[0].steps)
+  var baseline = frame.top + frame.height, sum = List<Html>()
+  for line in wrapping.at_spaces(
+    family.equation(),
+    card_width,
+    text => F64(text.size) * letter_width,
+  ) {
+    baseline += line_height
+    sum.push(svg.label(line, Spot { x: at.x, y: baseline }, 15))
+  }
+
+  Card {
+    shapes: """
+      <path stroke="#cfd4d8" d="{svg.polyline([at, at.shifted(card_width, 0.0)])}"/>
+      {badge(family, at.shifted(13.0, 26.0), 13.0)}{svg.label(family.title(), at.shifted(36.0, 32.0), 18)}
+      {svg.fitted(drawn.shapes, drawn.bounds, frame)}
+      <g font-family="monospace">{sum}</g>
+
+      """,
+    bottom: baseline,
+  }
+}
+
+const explanation: List<Text> = [
+  "Each colored loop closes on the page. In space, its steps add up to something other than (0, 0, 0), so its ends never meet.",
+  "+x is one grid step to the right, +y is one up and to the left, and +z is one down and to the left.",
+]
+
+pub fn draw(subject: Subject, art: Ornament, verdict: Verdict) -> Text {
+  var parts: List<Html> = [svg.label(report.headline(verdict), Spot { x: margin, y: 60.0 }, 26)]
+  if verdict.is_impossible() {
+    for i, line in explanation {
+      parts.push(svg.label(line, Spot { x: margin, y: 88.0 + F64(i) * line_height }, 15))
+    }
+  }
+
+  // The shortest loops are traced last, so that they're on top.
+  families = report.families(verdict)
+  traced = families.reversed().map(family => traces(family, subject.pitch))
+  map_height = min(max_map_height, inner_width * art.bounds.height / art.bounds.width)
+  parts.push(
+    svg.fitted(
+      "<g opacity='0.25'>{art.shapes}</g>\n{traced}{badges(families, subject.pitch)}",
+      art.bounds,
+      Bounds { left: margin, top: heading_height, width: inner_width, height: map_height },
+    )
+  )
+
+  var bottom = heading_height + map_height
+  for row in families.chunks(2) {
+    top = bottom + line_height
+    for column, family in row {
+      placed =
+        card(subject, family, Spot { x: margin + F64(column) * (card_width + margin), y: top })
+      bottom = max(bottom, placed.bottom)
+      parts.push(placed.shapes)
+    }
+  }
+
+  svg.document(
+    "Key to a beam ornament",
+    Bounds { left: 0.0, top: 0.0, width: page_width, height: bottom + margin },
+    "<rect width='100%' height='100%' fill='white'/>\n<g font-family='sans-serif' fill='#14212b'>\n{parts}</g>",
+  )
+}
