@@ -36,7 +36,7 @@ test "the key says impossible just if it traces a loop, and no traced loop close
   image = key_of(design)
   traced = samples.read_polygons(image, "contradictions")
   expect image.contains(
-    if traced.is_empty() { ">Not impossible" } else { ">Impossible: {traced.size} of" }
+    if traced.is_empty() { ">Not impossible" } else { ">Impossible: found {traced.size} loop" }
   )
   for corners in traced {
     expect follow(design, corners.map(nearest_point)) != Position {}

@@ -55,7 +55,7 @@ test "the verdict is printed, and a drawing that could be built is still drawn" 
   with_tool(() => {
     expect run_command("draw triangle.txt -o a") == CommandResult {
       stdout: """
-        Impossible: 1 of 1 independent loop can't close in space.
+        Impossible: found 1 loop that can't close in space.
         Loop 1, in 1 place: +2y +2z +2x = (2, 2, 2)
 
         """,

@@ -25,6 +25,13 @@ pub fn Step.link(self) -> Link {
 
 pub fn walked_back(steps: [Step]) -> List<Step> { steps.reversed().map(step => step.reversed()) }
 
+// The same loop, begun at one of its corners.
+pub fn from_a_corner(steps: [Step]) -> List<Step> {
+  corner = steps.find_where(step => step.direction != steps[steps.size - 1].direction)
+    else panic("a loop has a corner")
+  steps[corner..] + steps[..corner]
+}
+
 // A place where links are fixed to each other. A point of the grid is one node, unless it's an
 // overpass. That has a separate node for each axis, which `strand` names.
 pub data Node { at: Point, strand: Axis? }

@@ -8,9 +8,7 @@ pub data Leg { from: Point, direction: Direction, length: Int }
 
 // Splits a loop at its corners.
 pub fn legs_of(steps: [Step]) -> List<Leg> {
-  corner = steps.find_where(step => step.direction != steps[steps.size - 1].direction)
-    else panic("a loop has a corner")
-  (steps[corner..] + steps[..corner])
+  network.from_a_corner(steps)
     .chunks_by(step => step.direction)
     .map(run => Leg { from: run[0].from, direction: run[0].direction, length: run.size })
 }
@@ -62,10 +60,10 @@ pub fn Family.equation(self) -> Text {
 }
 
 pub fn headline(verdict: Verdict) -> Text {
-  loops = verdict.loop_count.with_noun("independent loop", "independent loops")
   if verdict.is_impossible() {
-    "Impossible: {verdict.contradictions.size} of {loops} can't close in space."
-  } else if verdict.loop_count == 0 {
+    loops = verdict.contradictions.size.with_noun("loop", "loops")
+    "Impossible: found {loops} that can't close in space."
+  } else if not verdict.has_loops {
     "Not impossible: there are no loops."
   } else {
     "Not impossible: every loop closes in space."

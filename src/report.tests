@@ -8,7 +8,7 @@ test "the summary gives the verdict, and the sum around each shape of loop" {
   expect summary_of("o---o") == "Not impossible: there are no loops."
   expect summary_of(samples.window) == "Not impossible: every loop closes in space."
   expect summary_of(samples.star) == """
-    Impossible: 2 of 2 independent loops can't close in space.
+    Impossible: found 2 loops that can't close in space.
     Loop 1, in 2 places: +3y +3z +3x = (3, 3, 3)
     """
 }

@@ -43,3 +43,9 @@ test "different seeds give different designs" {
 
   expect designs.size == 20
 }
+
+test "the contradictions are as symmetric as the design" (seed: Int) {
+  found = verdict.judge(generate(Recipe { seed, symmetry: 6, radius: 5 })).contradictions
+  loops = found.map(each => Set.of(each.steps.map(step => step.link())))
+  expect loops.all(links => loops.has(Set.of(links.map(link => link.turned(1)))))
+}

@@ -1,7 +1,7 @@
 // Explores a network, to find its loops and a place in space for each node. The verdict module
 // checks what's found here before it relies on it.
-import ./grid { Position }
-import ./network { Network, Node, Step }
+import ./grid { Direction, Point, Position }
+import ./network { Link, Network, Node, Step, from_a_corner }
 
 pub data Survey {
   // Every loop of the network is a combination of these, and none of these is one of the others.
@@ -64,4 +64,61 @@ pub fn explore(network: Network) -> Survey {
   }
 
   survey
+}
+
+// This is the same for a loop wherever it starts, and whichever way it's walked.
+fn fingerprint(steps: [Step]) -> List<Link> {
+  steps.map(step => step.link()).sorted_by(link => (link.from.u, link.from.v, Int(link.axis)))
+}
+
+// The points at which a walk can turn from one direction to another.
+fn corners_by_turn(network: Network) -> Map<(Direction, Direction), List<Point>> {
+  var corners = Map<(Direction, Direction), List<Point>>()
+  for point in network.points() {
+    if network.overpasses.has(point) { continue }
+    arms = network.arms(point)
+    for behind in arms {
+      for ahead in arms {
+        if ahead.axis != behind.axis {
+          corners.get_or_insert((behind.opposite(), ahead), []).push(point)
+        }
+      }
+    }
+  }
+
+  corners
+}
+
+// The steps of a route, or none if the beams don't go that way.
+fn follow(network: Network, start: Point, route: [Direction]) -> List<Step>? {
+  var steps = List<Step>(), at = network.node(start, route[0].axis)
+  for direction in route {
+    step = Step { from: at.at, direction }
+    if not network.has(step) or network.departure(step) != at { return none }
+    steps.push(step)
+    at = network.arrival(step)
+  }
+
+  steps
+}
+
+// Every loop of the network that has the shape of one of these, once each. Without the copies, the
+// key would mark a triangle and leave out its twin, as if that one were sound.
+pub fn with_copies(network: Network, loops: [List<Step>]) -> List<List<Step>> {
+  corners = corners_by_turn(network)
+  var found = Map<List<Link>, List<Step>>()
+  for original in loops {
+    if found.has(fingerprint(original)) { continue }
+    for sixths in 0..6 {
+      route = from_a_corner(original).map(step => step.direction.turned(sixths))
+      starts = corners.get((route[route.size - 1], route[0])) else continue
+      for start in starts {
+        if follow(network, start, route) is some(steps) {
+          _ = found.get_or_insert(fingerprint(steps), steps)
+        }
+      }
+    }
+  }
+
+  found.values()
 }

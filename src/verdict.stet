@@ -8,11 +8,7 @@ import ./survey
 // three axes. That's straight toward the viewer, which is why the gap can't be seen.
 pub data Contradiction { steps: List<Step>, gap: Int }
 
-pub data Verdict {
-  contradictions: List<Contradiction>,
-  loop_count: Int,  // the number of independent loops, whether they close or not
-  pieces: Int,
-}
+pub data Verdict { contradictions: List<Contradiction>, has_loops: Bool, pieces: Int }
 
 pub fn Verdict.is_impossible(self) -> Bool { not @contradictions.is_empty() }
 
@@ -78,8 +74,9 @@ pub fn judge(network: Network) -> Verdict {
   }
 
   explored = survey.explore(network)
+  suspects = explored.loops.filter(steps => movement(steps, :x) != 0)
   var contradictions = List<Contradiction>()
-  for candidate in explored.loops {
+  for candidate in survey.with_copies(network, suspects) {
     invariant every found in contradictions { is_contradiction(network, found) }
 
     if contradiction_in(network, candidate) is some(found) { contradictions.push(found) }
@@ -102,5 +99,5 @@ pub fn judge(network: Network) -> Verdict {
     }
   }
 
-  Verdict { contradictions, loop_count: explored.loops.size, pieces: explored.pieces }
+  Verdict { contradictions, has_loops: not explored.loops.is_empty(), pieces: explored.pieces }
 }

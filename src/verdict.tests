@@ -81,3 +81,17 @@ test "the check refuses a walk that's empty, open, off the beams or turns at an 
   design.overpasses[grid.origin] = :y
   expect not check_loop(design, steps)
 }
+
+test "a triangle's twin is found too, whichever link is explored first" {
+  twins = drawing.parse("""
+        o-------o
+       / \\     /
+      /   \\   /
+     /     \\ /
+    o-------o
+    """).links
+    .keys()
+  first = each(0..twins.size)
+  design = Network { links: Set.of(twins[first..] + twins[..first]) }
+  expect judge(design).contradictions.map(found => found.gap) == [2, 2]
+}
