@@ -28,8 +28,7 @@ fn highlight(family: Family) -> Str { highlights[(family.number - 1) % highlight
 
 // The same loop, with most of what it encloses on its left.
 fn counterclockwise(steps: [Step]) -> List<Step> {
-  area = steps.sum(step => step.from.u * step.to().v - step.from.v * step.to().u)
-  if area >= 0 { steps } else { network.walked_back(steps) }
+  if network.is_counterclockwise(steps) { steps } else { network.walked_back(steps) }
 }
 
 // The vector of length 1 that points to the left of a direction.
@@ -127,7 +126,7 @@ fn card(subject: Subject, family: Family, at: Spot) -> Card {
 
 const explanation: List<Text> = [
   "Each colored loop closes on the page. In space, its steps add up to something other than (0, 0, 0), so its ends never meet.",
-  "+x is one grid step to the right, +y is one up and to the left, and +z is one down and to the left.",
+  "A sum starts at the lowest left corner. +x is a grid step to the right, +y is one up and left, and +z is one down and left.",
 ]
 
 pub fn draw(subject: Subject, art: Ornament, verdict: Verdict) -> Text {

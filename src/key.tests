@@ -45,6 +45,6 @@ test "the key says impossible just if it traces a loop, and no traced loop close
 
 test "each shape of loop has a card with its sum" {
   image = key_of(drawing.parse(samples.star))
-  expect image.count(">Loop ") == 1 and image.contains(">+3y +3z +3x = (3, 3, 3)<")
+  expect image.count(">Loop ") == 1 and image.contains(">+3x +3y +3z = (3, 3, 3)<")
   expect not key_of(drawing.parse(samples.window)).contains(">Loop ")
 }

@@ -56,7 +56,7 @@ test "the verdict is printed, and a drawing that could be built is still drawn" 
     expect run_command("draw triangle.txt -o a") == CommandResult {
       stdout: """
         Impossible: found 1 loop that can't close in space.
-        Loop 1, in 1 place: +2y +2z +2x = (2, 2, 2)
+        Loop 1, in 1 place: +2x +2y +2z = (2, 2, 2)
 
         """,
     }

@@ -25,10 +25,15 @@ pub fn Step.link(self) -> Link {
 
 pub fn walked_back(steps: [Step]) -> List<Step> { steps.reversed().map(step => step.reversed()) }
 
-// The same loop, begun at one of its corners.
-pub fn from_a_corner(steps: [Step]) -> List<Step> {
-  corner = steps.find_where(step => step.direction != steps[steps.size - 1].direction)
-    else panic("a loop has a corner")
+// Says whether a loop has most of what it encloses on its left.
+pub fn is_counterclockwise(steps: [Step]) -> Bool {
+  steps.sum(step => step.from.u * step.to().v - step.from.v * step.to().u) > 0
+}
+
+// The same loop, begun at the left end of its lowest row, which is always a corner.
+pub fn from_lowest_corner(steps: [Step]) -> List<Step> {
+  corner =
+    steps.find_min_by(step => (-step.from.row(), step.from.column())) else panic("a loop has steps")
   steps[corner..] + steps[..corner]
 }
 

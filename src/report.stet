@@ -8,7 +8,7 @@ pub data Leg { from: Point, direction: Direction, length: Int }
 
 // Splits a loop at its corners.
 pub fn legs_of(steps: [Step]) -> List<Leg> {
-  network.from_a_corner(steps)
+  network.from_lowest_corner(steps)
     .chunks_by(step => step.direction)
     .map(run => Leg { from: run[0].from, direction: run[0].direction, length: run.size })
 }

@@ -9,7 +9,7 @@ test "the summary gives the verdict, and the sum around each shape of loop" {
   expect summary_of(samples.window) == "Not impossible: every loop closes in space."
   expect summary_of(samples.star) == """
     Impossible: found 2 loops that can't close in space.
-    Loop 1, in 2 places: +3y +3z +3x = (3, 3, 3)
+    Loop 1, in 2 places: +3x +3y +3z = (3, 3, 3)
     """
 }
 

@@ -1,7 +1,7 @@
 // Explores a network, to find its loops and a place in space for each node. The verdict module
 // checks what's found here before it relies on it.
 import ./grid { Direction, Point, Position }
-import ./network { Link, Network, Node, Step, from_a_corner }
+import ./network { Link, Network, Node, Step, from_lowest_corner, is_counterclockwise }
 
 pub data Survey {
   // Every loop of the network is a combination of these, and none of these is one of the others.
@@ -66,6 +66,39 @@ pub fn explore(network: Network) -> Survey {
   survey
 }
 
+// The step after this one, for someone who keeps their left hand on the beams' edge.
+fn leftmost_after(network: Network, step: Step) -> Step {
+  back = Int(step.direction.opposite())
+  network.steps_from(network.arrival(step))
+      .max_by(next => (Int(next.direction) - back).floor_mod(6))
+    else panic("there's always the way back")
+}
+
+// The loops around the design's openings, which are those that the eye picks out.
+pub fn openings(network: Network) -> List<List<Step>> {
+  var found = List<List<Step>>(), walked = Set<Step>()
+  for link in network.links {
+    for first in [link.forward(), link.forward().reversed()] {
+      var trail = Map<Node, Step>(), step = first
+      while walked.add(step) {
+        trail[network.departure(step)] = step
+
+        // A trail that meets itself has gone around an opening, a dead end or an outline.
+        if trail.position(network.arrival(step)) is some(start) {
+          steps = List.filled_by(trail.size - start, i => trail.value_at(start + i))
+          for each in steps { trail.swap_remove(network.departure(each)) }
+          crosses_itself = Set.of(steps.map(each => each.from)).size < steps.size
+          if is_counterclockwise(steps) and not crosses_itself { found.push(steps) }
+        }
+
+        step = leftmost_after(network, step)
+      }
+    }
+  }
+
+  found
+}
+
 // This is the same for a loop wherever it starts, and whichever way it's walked.
 fn fingerprint(steps: [Step]) -> List<Link> {
   steps.map(step => step.link()).sorted_by(link => (link.from.u, link.from.v, Int(link.axis)))
@@ -110,7 +143,7 @@ pub fn with_copies(network: Network, loops: [List<Step>]) -> List<List<Step>> {
   for original in loops {
     if found.has(fingerprint(original)) { continue }
     for sixths in 0..6 {
-      route = from_a_corner(original).map(step => step.direction.turned(sixths))
+      route = from_lowest_corner(original).map(step => step.direction.turned(sixths))
       starts = corners.get((route[route.size - 1], route[0])) else continue
       for start in starts {
         if follow(network, start, route) is some(steps) {

@@ -26,3 +26,21 @@ test "there are as many loops as Euler's formula says, and none repeats a node" 
     expect Set.of(steps.map(step => design.departure(step))).size == steps.size
   }
 }
+
+test "each opening is found, without the outline or the dead ends" {
+  design = drawing.parse("""
+          o-------o
+         / \\       \\
+        /   \\       \\
+       /     \\       \\
+      o---o   o-------o
+     /         \\
+    o-----------o---o
+    """)
+  expect openings(design).map(steps => steps.size).sorted() == [8, 9]
+}
+
+test "a design with no overpass has an opening for each independent loop" (seed: Int) {
+  design = Network { links: samples.scribble(seed).links }
+  expect openings(design).size == explore(design).loops.size
+}

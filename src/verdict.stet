@@ -74,7 +74,8 @@ pub fn judge(network: Network) -> Verdict {
   }
 
   explored = survey.explore(network)
-  suspects = explored.loops.filter(steps => movement(steps, :x) != 0)
+  loops = survey.openings(network) + explored.loops
+  suspects = loops.filter(steps => movement(steps, :x) != 0)
   var contradictions = List<Contradiction>()
   for candidate in survey.with_copies(network, suspects) {
     invariant every found in contradictions { is_contradiction(network, found) }
