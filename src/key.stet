@@ -4,10 +4,11 @@ import markup
 import unicode/wrapping
 import ./grid { Direction }
 import ./network { Network, Step }
-import ./ornament { Ornament, Palette }
+import ./ornament { Palette }
 import ./picture { Pitch }
 import ./report { Family }
-import ./svg { Bounds, Spot, number }
+import ./side_view
+import ./svg { Bounds, Figure, Spot, number }
 import ./verdict { Verdict }
 
 const page_width = 1200.0
@@ -85,7 +86,7 @@ fn badges(families: [Family], pitch: Pitch) -> List<Html> {
 // What the key is about, and how the ornament was drawn.
 pub data Subject { design: Network, pitch: Pitch, palette: Palette }
 
-fn loop_alone(subject: Subject, steps: [Step]) -> Ornament {
+fn loop_alone(subject: Subject, steps: [Step]) -> Figure {
   var beams = Network {}
   for step in steps {
     beams.links.add(step.link())
@@ -94,15 +95,23 @@ fn loop_alone(subject: Subject, steps: [Step]) -> Ornament {
     }
   }
 
-  Ornament(picture.paint(beams, subject.pitch), subject.palette)
+  ornament.draw(picture.paint(beams, subject.pitch), subject.palette)
+}
+
+fn captioned(figure: Figure, caption: Str, frame: Bounds) -> Html {
+  below = Spot { x: frame.left + frame.width / 2.0, y: frame.top + frame.height + 10.0 }
+  label = svg.label(caption, below, 13)
+  "{figure.fitted(frame)}<g text-anchor='middle' fill='#5f6b75'>{label}</g>"
 }
 
 data Card { shapes: Html, bottom: F64 }
 
 fn card(subject: Subject, family: Family, at: Spot) -> Card {
   frame = Bounds { left: at.x, top: at.y + 48.0, width: card_width / 2.0, height: figure_height }
+  beside = Bounds { ..frame, left: frame.left + frame.width }
   drawn = loop_alone(subject, family.members[0].steps)
-  var baseline = frame.top + frame.height, sum = List<Html>()
+  built = side_view.draw(family.members[0].steps, subject.pitch, subject.palette, highlight(family))
+  var baseline = frame.top + frame.height + line_height, sum = List<Html>()
   for line in wrapping.at_spaces(
     family.equation(),
     card_width,
@@ -116,7 +125,8 @@ fn card(subject: Subject, family: Family, at: Spot) -> Card {
     shapes: """
       <path stroke="#cfd4d8" d="{svg.polyline([at, at.shifted(card_width, 0.0)])}"/>
       {badge(family, at.shifted(13.0, 26.0), 13.0)}{svg.label(family.title(), at.shifted(36.0, 32.0), 18)}
-      {svg.fitted(drawn.shapes, drawn.bounds, frame)}
+      {captioned(drawn, "as drawn", frame)}
+      {captioned(built, "built in space, and seen from the side", beside)}
       <g font-family="monospace">{sum}</g>
 
       """,
@@ -129,7 +139,7 @@ const explanation: List<Text> = [
   "A sum starts at the lowest left corner. +x is a grid step to the right, +y is one up and left, and +z is one down and left.",
 ]
 
-pub fn draw(subject: Subject, art: Ornament, verdict: Verdict) -> Text {
+pub fn draw(subject: Subject, art: Figure, verdict: Verdict) -> Text {
   var parts: List<Html> = [svg.label(report.headline(verdict), Spot { x: margin, y: 60.0 }, 26)]
   if verdict.is_impossible() {
     for i, line in explanation {
@@ -141,13 +151,17 @@ pub fn draw(subject: Subject, art: Ornament, verdict: Verdict) -> Text {
   families = report.families(verdict)
   traced = families.reversed().map(family => traces(family, subject.pitch))
   map_height = min(max_map_height, inner_width * art.bounds.height / art.bounds.width)
-  parts.push(
-    svg.fitted(
-      "<g opacity='0.25'>{art.shapes}</g>\n{traced}{badges(families, subject.pitch)}",
-      art.bounds,
-      Bounds { left: margin, top: heading_height, width: inner_width, height: map_height },
-    )
-  )
+  map = Figure {
+    ..art,
+    shapes: "<g opacity='0.25'>{art.shapes}</g>\n{traced}{badges(families, subject.pitch)}",
+  }
+
+  parts.push(map.fitted(Bounds {
+    left: margin,
+    top: heading_height,
+    width: inner_width,
+    height: map_height,
+  }))
 
   var bottom = heading_height + map_height
   for row in families.chunks(2) {
@@ -160,9 +174,13 @@ pub fn draw(subject: Subject, art: Ornament, verdict: Verdict) -> Text {
     }
   }
 
-  svg.document(
-    "Key to a beam ornament",
-    Bounds { left: 0.0, top: 0.0, width: page_width, height: bottom + margin },
-    "<rect width='100%' height='100%' fill='white'/>\n<g font-family='sans-serif' fill='#14212b'>\n{parts}</g>",
-  )
+  page = Figure {
+    shapes: """
+      <rect width="100%" height="100%" fill="white"/>
+      <g font-family="sans-serif" fill="#14212b">{parts}</g>
+      """,
+    bounds: Bounds { left: 0.0, top: 0.0, width: page_width, height: bottom + margin },
+  }
+
+  page.document("Key to a beam ornament")
 }

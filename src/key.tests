@@ -4,7 +4,7 @@ import ./samples
 
 // At this pitch a grid step is 100 pixels, so a traced corner is plainly nearest to its own joint.
 fn key_of(design: Network) -> Text {
-  art = Ornament(picture.paint(design, 10), Palette {})
+  art = ornament.draw(picture.paint(design, 10), Palette {})
   draw(Subject { design, pitch: 10, palette: Palette {} }, art, verdict.judge(design))
 }
 

@@ -4,7 +4,7 @@ import colors { Color }
 import io
 import ./drawing { DrawingError }
 import ./key
-import ./ornament { Ornament, Palette }
+import ./ornament { Palette }
 import ./picture
 import ./report
 import ./rosette { Recipe, Symmetry }
@@ -55,11 +55,11 @@ fn run(options: Options) {
   }
 
   judged = verdict.judge(design)
-  art = Ornament(picture.paint(design, options.length), options.palette())
+  art = ornament.draw(picture.paint(design, options.length), options.palette())
   subject = key.Subject { design, pitch: options.length, palette: options.palette() }
   folder = options.out.path()
   io.make_folders(folder)
-  io.save("{folder}/ornament.svg", art.to_svg())
+  io.save("{folder}/ornament.svg", art.document("Beam ornament"))
   io.save("{folder}/key.svg", key.draw(subject, art, judged))
   Console.print(report.summary(judged))
 }

@@ -6,7 +6,7 @@ import markup
 import ./grid { Axis, Direction, Point }
 import ./network { Link, Step }
 import ./picture { Picture, Triangle }
-import ./svg { Bounds, Spot }
+import ./svg { Bounds, Figure, Spot }
 
 pub data Palette {
   light: Color = colors.rgb(0xf6, 0xdf, 0xb2),
@@ -79,9 +79,7 @@ fn edges(picture: Picture) -> List<[Point; 2]> {
   })
 }
 
-pub data Ornament { shapes: Html, bounds: Bounds }
-
-pub fn Ornament.new(picture: Picture, palette: Palette) -> Ornament {
+pub fn draw(picture: Picture, palette: Palette) -> Figure {
   tones: List<Html> = Axis.all.map(face => {
     outlines = polygons(boundary(picture, face)).map(corners => svg.polygon(corners.map(Spot.of)))
     """
@@ -91,12 +89,10 @@ pub fn Ornament.new(picture: Picture, palette: Palette) -> Ornament {
   })
 
   lines = edges(picture).map(ends => ends.map(Spot.of))
-  Ornament {
+  Figure {
     shapes: """
       {tones}<path class="edges" fill="none" stroke="{palette.ink.text()}" stroke-width="0.6" d="{lines.map(line => svg.polyline(line)).join("")}"/>
       """,
     bounds: Bounds.around(lines.flat_map(line => line), svg.cube_edge),
   }
 }
-
-pub fn Ornament.to_svg(self) -> Text { svg.document("Beam ornament", @bounds, @shapes) }

@@ -19,7 +19,7 @@ fn winding(outlines: [List<Spot>], spot: Spot) -> Int {
 
 test "the SVG covers each small triangle once in its own tone, and never in another" (seed: Int) {
   painted = picture.paint(samples.scribble(seed), 3)
-  image = Ornament(painted, Palette {}).to_svg()
+  image = draw(painted, Palette {}).document("Beam ornament")
   for face in Axis.all {
     outlines = samples.read_polygons(image, "{face.name}-faces")
     for u in -6..16 {

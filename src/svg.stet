@@ -45,11 +45,13 @@ pub fn polyline(spots: [Spot]) -> Text {
 
 pub fn polygon(corners: [Spot]) -> Text { polyline(corners) + "Z" }
 
-// Scales shapes that have the given bounds to fit a frame, and centers them in it.
-pub fn fitted(shapes: Html, bounds: Bounds, frame: Bounds) -> Html {
+pub data Figure { shapes: Html, bounds: Bounds }
+
+// Scales the figure to fit a frame, and centers it there.
+pub fn Figure.fitted(self, frame: Bounds) -> Html {
   """
-    <svg x="{number(frame.left)}" y="{number(frame.top)}" width="{number(frame.width)}" height="{number(frame.height)}" viewBox="{bounds.view_box()}">
-    {shapes}
+    <svg x="{number(frame.left)}" y="{number(frame.top)}" width="{number(frame.width)}" height="{number(frame.height)}" viewBox="{@bounds.view_box()}">
+    {@shapes}
     </svg>
 
     """
@@ -60,11 +62,11 @@ pub fn label(text: Str, at: Spot, size: Int) -> Html {
   "<text x='{number(at.x)}' y='{number(at.y)}' font-size='{size}'>{text}</text>\n"
 }
 
-pub fn document(title: Str, bounds: Bounds, body: Html) -> Text {
+pub fn Figure.document(self, title: Str) -> Text {
   image: Html = """
-    <svg xmlns="http://www.w3.org/2000/svg" viewBox="{bounds.view_box()}" width="{number(bounds.width)}" height="{number(bounds.height)}" stroke-linejoin="round" stroke-linecap="round">
+    <svg xmlns="http://www.w3.org/2000/svg" viewBox="{@bounds.view_box()}" width="{number(@bounds.width)}" height="{number(@bounds.height)}" stroke-linejoin="round" stroke-linecap="round">
     <title>{title}</title>
-    {body}
+    {@shapes}
     </svg>
 
     """
