@@ -74,6 +74,8 @@ pub fn Point.moved(self, direction: Direction, steps: Int = 1) -> Point {
   }
 }
 
+pub fn Point.plus(self, offset: Point) -> Point { Point { u: @u + offset.u, v: @v + offset.v } }
+
 pub fn Point.scaled(self, factor: Int) -> Point { Point { u: @u * factor, v: @v * factor } }
 
 // Turns the point about the origin.
@@ -89,6 +91,22 @@ pub fn Point.column(self) -> Int { 2 * @u - @v }
 
 // How many rows the point is below the origin.
 pub fn Point.row(self) -> Int { -@v }
+
+// The columns and rows that some points span, including both ends.
+pub data Extent { left: Int, right: Int, top: Int, bottom: Int }
+
+pub fn Extent.of(points: [Point]) -> Extent {
+  require not points.is_empty()
+
+  columns = points.map(point => point.column()).sorted()
+  rows = points.map(point => point.row()).sorted()
+  last = points.size - 1
+  Extent { left: columns[0], right: columns[last], top: rows[0], bottom: rows[last] }
+}
+
+pub fn Extent.has(self, point: Point) -> Bool {
+  @left <= point.column() <= @right and @top <= point.row() <= @bottom
+}
 
 // A place in space, or the difference between two places, in grid steps.
 pub data Position { x: Int = 0, y: Int = 0, z: Int = 0 }

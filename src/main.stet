@@ -2,6 +2,7 @@
 import cli
 import colors { Color }
 import io
+import ./border { Layout }
 import ./drawing { DrawingError }
 import ./key
 import ./ornament { Palette }
@@ -13,15 +14,20 @@ import ./verdict
 // No number on the command line is above a million. Memory runs out long before that, so the limit
 // only keeps coordinates from overflowing.
 type Length = Int where 3 <= it <= 1_000_000
+type Copies = Int where 1 <= it <= 1_000_000
+type Gap = Int where 0 <= it <= 1_000_000
 type Radius = Int where 2 <= it <= 1_000_000
 
 // Joins isometric beams into ornaments, and finds the loops that could never close in space.
 data Options {
   command: Command,
-  out: cli.File,                  // the folder to write into
-  length: Length = 4,             // the length of a grid step, in beam widths
+  out: cli.File,  // the folder to write into
+  across: Copies = 1,  // how many copies to put side by side
+  down: Copies = 1,  // how many to put one below another. With --across, they make a frame
+  gap: Gap = 1,  // the least room between copies, in grid steps
+  length: Length = 4,  // the length of a grid step, in beam widths
   tones: (Color, Color, Color)?,  // the CSS colors of the three faces
-  ink: Color?,                    // the CSS color of the edges
+  ink: Color?,  // the CSS color of the edges
 }
 
 type Command =
@@ -48,12 +54,14 @@ fn Options.palette(self) -> Palette {
 }
 
 fn run(options: Options) {
-  design = match options.command {
+  motif = match options.command {
     :draw(file) => drawing.parse(io.reader_or_stdin(file.path()).read_all().utf8_lossy())
     :generate(Generate { seed, symmetry, radius }) =>
       rosette.generate(Recipe { seed, symmetry, radius })
   }
 
+  layout = Layout { across: options.across, down: options.down, gap: options.gap }
+  design = border.repeat(motif, layout)
   judged = verdict.judge(design)
   art = ornament.draw(picture.paint(design, options.length), options.palette())
   subject = key.Subject { design, pitch: options.length, palette: options.palette() }
