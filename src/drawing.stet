@@ -1,5 +1,5 @@
 // The text in which a network is drawn. README.md describes it.
-import ./grid { Axis, Direction, Point }
+import ./grid { Axis, Direction, Extent, Point }
 import ./network { Link, Network, Step }
 
 // A place in the text. Both numbers count from 0.
@@ -124,4 +124,42 @@ pub fn parse(text: Str) -> Network {
 
   if unused.keys().first() is some(cell) { fail cell.error(:lone_joint) }
   tracer.network
+}
+
+fn Mark.character(self) -> u8 {
+  match self {
+    :joint => 'o'
+    :stroke(:x) => '-'
+    :stroke(:y) => '\\'
+    :stroke(:z) => '/'
+  }
+}
+
+fn mark_at(network: Network, point: Point) -> Mark {
+  if network.overpasses.get(point) is some(on_top) { return :stroke(on_top) }
+  match network.arms(point) {
+    [one, other] if one.axis == other.axis => :stroke(one.axis)
+    else => :joint
+  }
+}
+
+// Writes a drawing that `parse` reads as the same network, apart from where its origin is.
+pub fn write(network: Network) -> Text {
+  points = network.points().keys()
+  extent = Extent.of(points)
+  origin = Cell { line: -2 * extent.top, column: -2 * extent.left }
+  blank_line = List.filled(2 * (extent.right - extent.left) + 1, u8(' '))
+  var lines = List.filled(2 * (extent.bottom - extent.top) + 1, blank_line)
+  for link in network.links {
+    for cell in stroke_cells(link, origin) {
+      lines[cell.line][cell.column] = Mark.stroke(link.axis).character()
+    }
+  }
+
+  for point in points {
+    cell = cell_of(point, origin)
+    lines[cell.line][cell.column] = mark_at(network, point).character()
+  }
+
+  lines.map(line => "{line.trim_end().utf8_lossy()}\n").join("")
 }

@@ -38,3 +38,18 @@ test "a drawing with any one mark rubbed out is refused" {
   bytes[at] = ' '
   expect parse(bytes.utf8_lossy()) fails :at(_, _, _)
 }
+
+test "a drawing is written as a person would draw it" {
+  without_comment = samples.star.cut('\n').1 else panic("there's only one line")
+  expect write(parse(samples.star)) == without_comment.replace(".", " ")
+}
+
+test "what's written reads back as the same network" (seed: Int) {
+  design = samples.scribble(seed)
+  shift = design.points().keys().min_by(point => (point.row(), point.column())) else panic("empty")
+  reread = parse(write(design))
+  expect Set.of(reread.links.map(link => Link { ..link, from: link.from.plus(shift) }))
+    == design.links
+  expect Map.of_pairs(reread.overpasses.map((at, on_top) => (at.plus(shift), on_top)))
+    == design.overpasses
+}

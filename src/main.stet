@@ -5,6 +5,7 @@ import io
 import ./border { Layout }
 import ./drawing { DrawingError }
 import ./key
+import ./network { Network }
 import ./ornament { Palette }
 import ./picture
 import ./report
@@ -38,6 +39,7 @@ data Generate {
   seed: Int = 1,           // the same seed gives the same design
   symmetry: Symmetry = 3,  // how many times it repeats around its center: 2, 3 or 6
   radius: Radius = 5,      // how far it may reach from its center, in grid steps
+  drawing: cli.File?,      // also save it as a drawing, to edit by hand
 }
 
 Options is cli.Cli {
@@ -53,13 +55,19 @@ fn Options.palette(self) -> Palette {
   Palette { light, middle, dark, ink: @ink else usual.ink }
 }
 
-fn run(options: Options) {
-  motif = match options.command {
+fn motif_for(command: Command) -> Network {
+  match command {
     :draw(file) => drawing.parse(io.reader_or_stdin(file.path()).read_all().utf8_lossy())
-    :generate(Generate { seed, symmetry, radius }) =>
-      rosette.generate(Recipe { seed, symmetry, radius })
+    :generate(Generate { seed, symmetry, radius, drawing: save_as }) => {
+      motif = rosette.generate(Recipe { seed, symmetry, radius })
+      if save_as is some(file) { io.save(file.path(), drawing.write(motif)) }
+      motif
+    }
   }
+}
 
+fn run(options: Options) {
+  motif = motif_for(options.command)
   layout = Layout { across: options.across, down: options.down, gap: options.gap }
   design = border.repeat(motif, layout)
   judged = verdict.judge(design)

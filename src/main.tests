@@ -66,3 +66,12 @@ test "the verdict is printed, and a drawing that could be built is still drawn" 
     expect saved("b/ornament.svg").ends_with("</svg>\n")
   })
 }
+
+test "a generated motif can be saved as a drawing, and drawn again" with scenarios {
+  with_tool(() => {
+    expect run_command("generate --seed 2 --radius 3 --drawing motif.txt -o a").exit_code == 0
+    expect saved("motif.txt")
+      == drawing.write(rosette.generate(Recipe { seed: 2, symmetry: 3, radius: 3 }))
+    expect run_command("draw motif.txt --across 3 --down 3 -o b").stdout.starts_with("Impossible")
+  })
+}
