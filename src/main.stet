@@ -66,17 +66,23 @@ fn motif_for(command: Command) -> Network {
   }
 }
 
-fn run(options: Options) {
-  motif = motif_for(options.command)
-  layout = Layout { across: options.across, down: options.down, gap: options.gap }
-  design = border.repeat(motif, layout)
-  judged = verdict.judge(design)
-  art = ornament.draw(picture.paint(design, options.length), options.palette())
-  subject = key.Subject { design, pitch: options.length, palette: options.palette() }
-  folder = options.out.path()
+// The old key goes first, so that a run which is cut short can't leave it beside a new ornament.
+fn save_pair(folder: Path, ornament_svg: Str, key_svg: Str) {
   io.make_folders(folder)
-  io.save("{folder}/ornament.svg", art.document("Beam ornament"))
-  io.save("{folder}/key.svg", key.draw(subject, art, judged))
+  _lock = io.lock("{folder}/")
+  io.remove("{folder}/key.svg")
+  io.save("{folder}/ornament.svg", ornament_svg)
+  io.save("{folder}/key.svg", key_svg)
+}
+
+fn run(options: Options) {
+  layout = Layout { across: options.across, down: options.down, gap: options.gap }
+  design = border.repeat(motif_for(options.command), layout)
+  judged = verdict.judge(design)
+
+  subject = key.Subject { design, pitch: options.length, palette: options.palette() }
+  art = ornament.draw(picture.paint(design, subject.pitch), subject.palette)
+  save_pair(options.out.path(), art.document("Beam ornament"), key.draw(subject, art, judged))
   Console.print(report.summary(judged))
 }
 

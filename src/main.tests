@@ -1,5 +1,5 @@
 // These tests run the real main on a simulated machine.
-import server/scenarios { CommandResult, read_file, run_command }
+import server/scenarios { CommandResult, check_concurrent, read_file, run_command }
 import ./samples
 
 fn with_tool(scene: fn()) {
@@ -73,5 +73,20 @@ test "a generated motif can be saved as a drawing, and drawn again" with scenari
     expect saved("motif.txt")
       == drawing.write(rosette.generate(Recipe { seed: 2, symmetry: 3, radius: 3 }))
     expect run_command("draw motif.txt --across 3 --down 3 -o b").stdout.starts_with("Impossible")
+  })
+}
+
+test "two runs into one folder act as if one came after the other" with scenarios {
+  with_tool(() => check_concurrent("draw triangle.txt -o a", "draw window.txt -o a"))
+}
+
+test "whatever fails, a key is never left beside another design's ornament" with scenarios {
+  with_tool(() => {
+    expect run_command("draw triangle.txt -o a").exit_code == 0
+    old_ornament = saved("a/ornament.svg")
+    simulate(() => { _ = run_command("draw window.txt -o a") })
+    if read_file("a/key.svg") is some(image) {
+      expect image.contains(">Impossible") == (saved("a/ornament.svg") == old_ornament)
+    }
   })
 }
