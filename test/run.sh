@@ -21,6 +21,18 @@ expect_text() {
 printf '%s\n' '  o' ' / \' 'o---o' > triangle.txt
 expect_exit 0 "$PROGRAM" draw triangle.txt -o art
 expect_text art/ornament.svg '</svg>'
+expect_text art/key.svg '+1x +1y +1z = (1, 1, 1)'
+
+# A frame far larger than any poster, made twice, is the same both times.
+for folder in first second; do
+  expect_exit 0 "$PROGRAM" generate --seed 5 --symmetry 6 --across 100 --down 100 -o "$folder"
+  expect_text out 'Impossible: found'
+done
+cmp first/ornament.svg second/ornament.svg
+cmp first/key.svg second/key.svg
+
+expect_exit 0 "$PROGRAM" generate --radius 100 -o wide
+expect_text out 'Impossible: found'
 
 expect_exit 2 "$PROGRAM" draw missing -o art
 expect_text err 'no such file or folder'
