@@ -15,3 +15,21 @@
 4. Every corner looks as real square beams would look, if they were joined that way.
 5. A generated design always has an impossible loop, and the symmetry that I asked for.
 6. The same drawing, or the same seed, with the same options gives the same files.
+
+## Other rules
+- A design has far too many loops to list. The key tries the loop around each opening, and a set of
+  short loops from which all others can be combined. It marks those that don't close, and every copy
+  of them. A longer loop that isn't marked may be impossible too.
+- Loops are listed as one shape if one can be moved and turned onto the other. The printed sum is
+  that of the copy which has the number in the key.
+- Where three beams cross without joining, the two lower ones follow the top one in the order x, y,
+  z, x.
+- A generated motif is in one piece, and may have more symmetry than was asked for. At a small
+  radius, different seeds can give the same motif.
+- Symmetry is that of the network. The shading doesn't turn with it, since the light stays put.
+- Copies are spaced by the rectangle around the motif, rounded up to whole steps across and to an
+  even number of rows down. Neighbors that don't touch are tied by the shortest bridge, or by the
+  two outermost if several are as short. The verdict is about the whole border, bridges included.
+- Sizes and counts on the command line stop at a million, which keeps coordinates from overflowing.
+  Memory may run out sooner.
+- A run that's cut short may leave an ornament with no key, but never with another design's key.

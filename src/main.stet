@@ -12,8 +12,8 @@ import ./report
 import ./rosette { Recipe, Symmetry }
 import ./verdict
 
-// No number on the command line is above a million. Memory runs out long before that, so the limit
-// only keeps coordinates from overflowing.
+// Sizes and counts stop at a million, which is far beyond any poster. The limit is only there to
+// keep coordinates from overflowing.
 type Length = Int where 3 <= it <= 1_000_000
 type Copies = Int where 1 <= it <= 1_000_000
 type Gap = Int where 0 <= it <= 1_000_000
