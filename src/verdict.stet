@@ -88,6 +88,7 @@ pub fn judge(network: Network) -> Verdict {
       if not check_link(network, explored.places, link) { panic("the survey missed a loop") }
     }
 
+    // The survey has shown one way to fit the design in space, so every loop has to close.
     prove fits(network, explored.places)
     prove every steps: [Step] {
       if is_loop(network, steps) { is_displaced_by(steps, 0) }
