@@ -1,5 +1,6 @@
 import ./drawing
 import ./grid { Point, Position }
+import ./reading
 import ./samples
 
 // At this pitch a grid step is 100 pixels, so a traced corner is plainly nearest to its own joint.
@@ -34,7 +35,7 @@ fn follow(design: Network, corners: [Point]) -> Position {
 test "the key says impossible just if it traces a loop, and no traced loop closes" (seed: Int) {
   design = samples.scribble(seed)
   image = key_of(design)
-  traced = samples.read_polygons(image, "contradictions")
+  traced = reading.polygons(image, "contradictions")
   expect image.contains(
     if traced.is_empty() { ">Not impossible" } else { ">Impossible: found {traced.size} loop" }
   )

@@ -1,4 +1,5 @@
 import ./drawing
+import ./reading
 import ./samples
 
 // How many times the polygons go counterclockwise around a spot.
@@ -21,7 +22,7 @@ test "the SVG covers each small triangle once in its own tone, and never in anot
   painted = picture.paint(samples.scribble(seed), 3)
   image = draw(painted, Palette {}).document("Beam ornament")
   for face in Axis.all {
-    outlines = samples.read_polygons(image, "{face.name}-faces")
+    outlines = reading.polygons(image, "{face.name}-faces")
     for u in -6..16 {
       for v in -6..16 {
         for points_up in [true, false] {
@@ -56,4 +57,11 @@ test "the beam on top of an overpass keeps all of its edges" {
   top_beam = network.Network { links: crossing.links.filter(link => link.axis == :x) }
   crossing_edges = edges(picture.paint(crossing, 4))
   expect edges(picture.paint(top_beam, 4)).all(edge => crossing_edges.has(edge))
+}
+
+test "the SVG shows the design's beams, and no others" (seed: Int, pitch: samples.SmallPitch) {
+  design = samples.scribble(seed)
+  image = draw(picture.paint(design, pitch), Palette {}).document("Beam ornament")
+  expect reading.beams(image, pitch) == design.links
+  expect reading.shows(image, design, pitch)
 }

@@ -1,12 +1,13 @@
-// Designs and helpers that the tests of several modules share.
+// Designs that the tests of several modules share.
 import random
 import ./grid { Axis, Point }
 import ./network { Link, Network }
-import ./svg { Spot }
 
 pub const triangle: Str = embed "../examples/triangle.txt"
 pub const window: Str = embed "../examples/window.txt"
 pub const star: Str = embed "../examples/star.txt"
+
+pub type SmallPitch = Int where 3 <= it <= 7
 
 // A random network on a small patch of the grid. It may be sparse or full, and in several pieces.
 pub fn scribble(seed: Int) -> Network {
@@ -29,17 +30,4 @@ pub fn scribble(seed: Int) -> Network {
   }
 
   scribbled
-}
-
-// Reads back the polygons of every path of one class, from the text of an SVG.
-pub fn read_polygons(image: Str, class: Str) -> List<List<Spot>> {
-  image.lines().filter(line => line.contains("class=\"{class}\"")).flat_map(line => {
-    path_data = (line.cut_text(` d="`).1 else panic("no path data")).cut('"').0
-    path_data.split('Z').filter(part => not part.is_empty()).map(part => {
-      part.trim_prefix("M").words().map(pair => {
-        [x, y] = pair.split(',').filter_map(digits => digits.to_float()) else panic("not a pair")
-        Spot { x, y }
-      })
-    })
-  })
 }
