@@ -1,9 +1,14 @@
 // These tests run the real main on a simulated machine.
 import server/scenarios { CommandResult, check_concurrent, read_file, run_command }
-import ./samples
+import ./reading
+import ./samples { SmallPitch }
 
 fn with_tool(scene: fn()) {
-  files = [("triangle.txt", samples.triangle), ("window.txt", samples.window)]
+  files = [
+    ("triangle.txt", samples.triangle),
+    ("window.txt", samples.window),
+    ("star.txt", samples.star),
+  ]
   scenarios.run(main, autostart: false, files: files.map(x => (x.0, x.1.bytes)), scene)
 }
 
@@ -24,6 +29,85 @@ test "the artist chooses the colors" with scenarios {
     for part in [`fill="#ffffff"`, `fill="#888888"`, `fill="#000080"`, `stroke="#ff0000"`] {
       expect saved("a/ornament.svg").count(part) == 1
     }
+
+    expect reading.colors(saved("a/ornament.svg")) == ["#ffffff", "#888888", "#000080", "#ff0000"]
+  })
+}
+
+test "an option that's left out has the value that README.md gives" with scenarios {
+  with_tool(() => {
+    expect run_command("generate -o a") == run_command(
+      "generate --seed 1 --symmetry 3 --radius 5 --across 1 --down 1 --length 4 -o b"
+    )
+    expect saved("a/ornament.svg") == saved("b/ornament.svg")
+    expect reading.colors(saved("a/ornament.svg")) == ["#f6dfb2", "#e07a4f", "#355c73", "#14212b"]
+
+    expect run_command("draw triangle.txt --across 2 -o a").exit_code == 0
+    expect run_command("draw triangle.txt --across 2 --gap 1 -o b").exit_code == 0
+    expect saved("a/ornament.svg") == saved("b/ornament.svg")
+  })
+}
+
+test "--across makes a row, and --down a column, with the gap and length given" with scenarios {
+  with_tool(() => {
+    small = "  o\n / \\\no---o"
+    row = drawing.parse("""
+        o               o
+       / \\             / \\
+      o---o-----------o---o
+      """)
+    column = drawing.parse("""
+        o
+       / \\
+      o---o
+       \\ /
+        o
+       / \\
+      o   o
+       \\ /
+        o
+       / \\
+      o---o
+      """)
+
+    expect run_command("draw - --across 2 --gap 3 --length 9 -o a", input: small).exit_code == 0
+    expect reading.shows(saved("a/ornament.svg"), row, 9)
+    expect run_command("draw - --down 2 --gap 3 --length 3 -o b", input: small).exit_code == 0
+    expect reading.shows(saved("b/ornament.svg"), column, 3)
+  })
+}
+
+type Few = Int where 1 <= it <= 4
+type SmallGap = Int where 0 <= it <= 6
+type SmallRadius = Int where 2 <= it <= 6
+
+test "a drawing's ornament is the border that was asked for" (
+  across: Few,
+  down: Few,
+  gap: SmallGap,
+  length: SmallPitch,
+) with scenarios {
+  with_tool(() => {
+    options = "--across {across} --down {down} --gap {gap} --length {length}"
+    expect run_command("draw star.txt {options} -o a").exit_code == 0
+    design = border.repeat(drawing.parse(samples.star), Layout { across, down, gap })
+    expect reading.shows(saved("a/ornament.svg"), design, length)
+  })
+}
+
+test "a generated ornament has the symmetry, radius and seed that were asked for" (
+  seed: Int,
+  radius: SmallRadius,
+) with scenarios {
+  with_tool(() => {
+    for (symmetry, sixths) in [(2, 3), (3, 2), (6, 1)] {
+      options = "--seed {seed} --symmetry {symmetry} --radius {radius}"
+      expect run_command("generate {options} -o a").stdout.starts_with("Impossible")
+      image = saved("a/ornament.svg")
+      links = reading.beams(image, 4)
+      expect links.all(link => links.has(link.turned(sixths)) and link.from.radius() <= radius)
+      expect reading.shows(image, rosette.generate(Recipe { seed, symmetry, radius }), 4)
+    }
   })
 }
 
@@ -31,6 +115,8 @@ test "a mistake is explained, and nothing is written" with scenarios {
   with_tool(() => {
     expect run_command("draw - -o a", input: "o---o   o")
       == CommandResult { exit_code: 1, stderr: "beams: line 1, column 9: this joint has no beam\n" }
+    expect run_command("draw - -o a", input: "# nothing")
+      == CommandResult { exit_code: 1, stderr: "beams: the drawing has no beams\n" }
     expect run_command("draw x -o a")
       == CommandResult { exit_code: 2, stderr: "beams: \"x\": no such file or folder\n" }
     expect run_command("draw triangle.txt -o a --length 2").exit_code == 2
@@ -46,6 +132,7 @@ test "a seed always gives the same ornament" with scenarios {
     }
 
     expect saved("a/ornament.svg") == saved("b/ornament.svg")
+    expect saved("a/key.svg") == saved("b/key.svg")
     expect saved("a/ornament.svg") != saved("c/ornament.svg")
     expect run_command("generate --symmetry 4 -o a").stderr.contains("has to be 2, 3 or 6")
   })
