@@ -29,7 +29,9 @@
 - Symmetry is that of the network. The shading doesn't turn with it, since the light stays put.
 - Copies are spaced by the rectangle around the motif, rounded up to whole steps across and to an
   even number of rows down. Neighbors that don't touch are tied by the shortest bridge, or by the
-  two outermost if several are as short. The verdict is about the whole border, bridges included.
+  two outermost if several are as short. A bridge keeps off overpasses, and inside the rectangle
+  around its pair. The outermost are those that lie farthest to each side on average.
+- The verdict is about the whole border, bridges included.
 - Sizes and counts on the command line stop at a million, which keeps coordinates from overflowing.
   Memory may run out sooner.
 - A run that's cut short may leave an ornament with no key, but never with another design's key.

@@ -34,6 +34,37 @@ fn distances(
   found
 }
 
+// Of the shortest bridges to the landings, the one whose points are farthest out in all. It can't
+// be chosen a step at a time, since two ways that are level at first may part later.
+fn outermost(
+  distance: Map<Point, Int>,
+  landings: [Point],
+  outward: fn(Point) -> Int,
+) -> List<Link> {
+  var totals = Map.of(landings, at => (at, outward(at))), way_on = Map<Point, Step>()
+  for remaining in reverse 0..distance[landings[0]] {
+    for from, so_far in replace(edit totals, Map()) {
+      for direction in Direction.all {
+        to = from.moved(direction)
+        if distance.get(to) != remaining { continue }
+        total = so_far + outward(to)
+        if totals.get(to) is some(best) and best >= total { continue }
+        totals[to] = total
+        way_on[to] = Step { from: to, direction: direction.opposite() }
+      }
+    }
+  }
+
+  var at = totals.keys().max_by(start => totals[start]) else panic("a landing was reached")
+  var links = List<Link>()
+  while way_on.get(at) is some(step) {
+    links.push(step.link())
+    at = step.to()
+  }
+
+  links.reversed()
+}
+
 // The shortest bridge from the motif to its copy at an offset, or the two outermost if there's a
 // tie. A bridge keeps off overpasses, and inside the pair's extent, so it can't spoil any copy.
 fn bridges(motif: Network, offset: Point) -> Network {
@@ -46,15 +77,7 @@ fn bridges(motif: Network, offset: Point) -> Network {
 
   var built = Network {}
   for side in [-1, 1] {
-    var at = landings.max_by(point => side * sideways(point, offset)) else panic("one was reached")
-    while distance[at] > 0 {
-      steps = Direction.all.map(direction => Step { from: at, direction })
-      nearer = steps.filter(step => distance.get(step.to()) == distance[at] - 1)
-      outermost = nearer.max_by(step => side * sideways(step.to(), offset))
-        else panic("a point was reached from a nearer one")
-      built.links.add(outermost.link())
-      at = outermost.to()
-    }
+    built.links.extend(outermost(distance, landings, at => side * sideways(at, offset)))
   }
 
   built
