@@ -1,3 +1,5 @@
+import ./audit
+import ./border { Layout }
 import ./drawing
 import ./grid { Point, Position }
 import ./reading
@@ -48,4 +50,21 @@ test "each shape of loop has a card with its sum" {
   image = key_of(drawing.parse(samples.star))
   expect image.count(">Loop ") == 1 and image.contains(">+3x +3y +3z = (3, 3, 3)<")
   expect not key_of(drawing.parse(samples.window)).contains(">Loop ")
+}
+
+fn expect_sound_key(design: Network, pitch: Pitch) {
+  art = ornament.draw(picture.paint(design, pitch), Palette {})
+  judged = verdict.judge(design)
+  image = draw(Subject { design, pitch, palette: Palette {} }, art, judged)
+  expect audit.check_key(image, art.document("Beam ornament"), design, pitch)
+    == report.summary(judged)
+}
+
+test "the map and the cards agree with the ornament" (seed: Int, pitch: samples.SmallPitch) {
+  expect_sound_key(samples.scribble(seed), pitch)
+}
+
+test "so they do for a frame, whose bridges make loops of their own" {
+  motif = drawing.parse(each(samples.triangle, samples.window, samples.star, "o---o"))
+  expect_sound_key(border.repeat(motif, Layout { across: 3, down: 3, gap: each(0, 1, 4) }), 3)
 }

@@ -1,0 +1,206 @@
+// Checks a key against its ornament, as a doubtful reader would who had the two files.
+import ./grid { Axis, Direction, Point, Position }
+import ./network { Link, Network, Step }
+import ./picture { Pitch }
+import ./reading
+import ./svg { Spot }
+
+const path_letters = ascii_set("MZ")
+
+// The figures in a part of the page.
+fn figures(image: Str) -> List<Text> {
+  image.split_text("<svg").list()[1..].map(part => part.cut_text("</svg>").0)
+}
+
+fn between(a: Spot, b: Spot) -> F64 { (a.x - b.x).hypot(a.y - b.y) }
+
+// A trace runs beside the middle of its beams, but less than half a beam's width from it. So each
+// side of it names one line of the grid, and each corner is where two of those lines meet.
+fn corners_of(trace: [Spot], pitch: Pitch) -> List<Point> {
+  row_height = 5.0 * 3.0.sqrt() * F64(pitch)
+  List.filled_by(trace.size, i => {
+    lines = [(i + trace.size - 1) % trace.size, (i + 1) % trace.size].map(neighbor => {
+      (here, there) =
+        (line_numbers(trace[i], row_height), line_numbers(trace[neighbor], row_height))
+      axis = Axis.all.first_where(along => (here[Int(along)] - there[Int(along)]).abs() < 0.001)
+        else panic("the trace leaves the lines of the grid")
+      number = here[Int(axis)]
+      expect (number - number.round()).abs() * F64(pitch) < 1.0
+      (axis, number.round().to_int() else panic("too far"))
+    })
+
+    match lines.sorted_by(line => Int(line.0))[..] {
+      [(:x, v), (:y, u)] => Point { u, v }
+      [(:x, v), (:z, difference)] => Point { u: v + difference, v }
+      [(:y, u), (:z, difference)] => Point { u, v: u - difference }
+      else => panic("the trace doesn't turn here")
+    }
+  })
+}
+
+// Which line of the grid a spot is on, among those that run along x, along y and along z.
+fn line_numbers(spot: Spot, row_height: F64) -> [F64; 3] {
+  v = -spot.y / row_height
+  u = spot.x * 0.75.sqrt() / row_height + v / 2.0
+  [v, u, u - v]
+}
+
+// Follows a loop along the design's beams. It may not turn at an overpass.
+fn follow(design: Network, corners: [Point]) -> List<Step> {
+  var steps = List<Step>()
+  for i, corner in corners {
+    expect not design.overpasses.has(corner)
+    (direction, length) = reading.line_between(corner, corners[(i + 1) % corners.size])
+    for done in 0..length {
+      steps.push(Step { from: corner.moved(direction, done), direction })
+    }
+  }
+
+  expect steps.all(step => design.has(step))
+  steps
+}
+
+fn end_of(route: [Direction]) -> Position {
+  var at = Position {}
+  for direction in route { at = at.moved(direction) }
+  at
+}
+
+fn links_of(steps: [Step]) -> Set<Link> { Set.of(steps.map(step => step.link())) }
+
+// Walks a sum such as "+2x +2y +2z = (2, 2, 2)" from a point, and checks its total.
+fn walk_sum(sum: Str, start: Point) -> List<Step> {
+  var steps = List<Step>(), at = start
+  for term in sum.cut('=').0.words() {
+    axis = Axis.from_name(term.last_bytes(1)) else panic("not an axis")
+    count = term[..term.size - 1].to_int() else panic("not a number")
+    for _ in 0..count.abs() {
+      step = Step { from: at, direction: if count > 0 { axis.forward() } else { axis.backward() } }
+      steps.push(step)
+      at = step.to()
+    }
+  }
+
+  end = end_of(steps.map(step => step.direction))
+  expect at == start and end != Position {} and sum.ends_with("= ({end.x}, {end.y}, {end.z})")
+  steps
+}
+
+// The map is the whole ornament, faded but not hidden, with the traces on top of it.
+fn expect_ornament_beneath(map: Str, ornament: Str) {
+  shapes = (ornament.cut_text("</title>\n").1 else panic("no title")).cut_text("\n</svg>").0
+  opacity = reading.attribute(map, "opacity")
+  (beneath, some(_)) =
+    map.cut_text("<g opacity='{opacity}'>{shapes}</g>") else panic("the ornament isn't in the key")
+  expect 0.1 <= reading.numbers(opacity)[0] <= 0.5 and not beneath.contains("<")
+  expect reading.view_box(map) == reading.view_box(ornament)
+}
+
+// The lines of text on a page or a part of it.
+fn labels(image: Str) -> List<Str> {
+  image.split_text("</text>")
+    .filter_map(part => part.cut_last('>').1)
+    .filter(text => not text.is_blank())
+}
+
+// Reads the sum on a card, and checks that it and both figures are about this loop.
+fn check_card(
+  card: Str,
+  loop_steps: [Step],
+  design: Network,
+  pitch: Pitch,
+  colors: [Text],
+) -> Text {
+  lines = (card.cut_text("monospace").1 else panic("there's no sum")).cut_text("</g>").0
+  sum = labels(lines).join(" ")
+  lowest = loop_steps.map(step => step.from).min_by(at => (at.v, at.u)) else panic("no steps")
+  steps = walk_sum(sum, lowest)
+  expect links_of(steps) == links_of(loop_steps)
+
+  [as_drawn, built] = figures(card) else panic("a card has two figures")
+  overpasses = design.overpasses.filter((at, _) => steps.any(step => step.from == at))
+  expect reading.shows(as_drawn, Network { links: links_of(steps), overpasses }, pitch)
+  expect reading.colors(as_drawn) == colors
+  expect_built(built, steps, pitch, colors)
+  sum
+}
+
+// Returns the verdict that the key gives, in the words that the command prints.
+pub fn check_key(key: Str, ornament: Str, design: Network, pitch: Pitch) -> Text {
+  expect reading.shows(ornament, design, pitch)
+  parts = (key.cut_text("</title>").1 else panic("no title")).split_text(">Loop ").list()
+  [map] = figures(parts[0]) else panic("there's one map")
+  expect_ornament_beneath(map, ornament)
+
+  cards = parts[1..]
+  paths = reading.paths(map, "contradictions").reversed()
+  badges = map.lines().filter(line => line.contains("<circle"))
+  expect cards.size == paths.size and badges.size == paths.size
+
+  var verdict = labels(parts[0])[0].replace("&#39;", "'"), traced = List<Set<Link>>()
+  for i, path in paths {
+    traces = reading.polygons(path, "contradictions")
+    loops = traces.map(trace => follow(design, corners_of(trace, pitch)))
+    for steps in loops {
+      expect end_of(steps.map(step => step.direction)) != Position {}
+      expect not traced.has(links_of(steps))
+      traced.push(links_of(steps))
+    }
+
+    // The card is about the copy that has its number.
+    expect labels(badges[i]) == ["{i + 1}"] and is_on_trace(badges[i], traces[0])
+    expect reading.attribute(badges[i], "fill") == reading.attribute(path, "stroke")
+    title = "{i + 1}, in {loops.size.with_noun("place", "places")}"
+    expect cards[i].starts_with("{title}<")
+    sum = check_card(cards[i], loops[0], design, pitch, reading.colors(ornament))
+    verdict.add("\nLoop {title}: {sum}")
+  }
+
+  expect verdict.starts_with(
+    if traced.is_empty() { "Not impossible" } else { "Impossible: found {traced.size} loop" }
+  )
+  verdict
+}
+
+fn is_on_trace(badge: Str, trace: [Spot]) -> Bool {
+  place = reading.attribute(badge, "transform").trim_prefix("translate(").cut(')').0
+  [x, y] = reading.numbers(place) else panic("not a spot")
+  List.filled_by(trace.size, i => (trace[i], trace[(i + 1) % trace.size])).any(((from, to)) => {
+    between(from, Spot { x, y }) + between(Spot { x, y }, to) < between(from, to) + 0.05
+  })
+}
+
+// The built loop is a row of cubes that follows the steps, drawn from far to near, with a dot on
+// each end. The dots say how far things slide sideways as they come nearer.
+fn expect_built(figure: Str, steps: [Step], pitch: Pitch, colors: [Text]) {
+  var cubes: List<Position> = [Position {}]
+  for step in steps {
+    for _ in 0..pitch { cubes.push(cubes[cubes.size - 1].moved(step.direction)) }
+  }
+
+  [start, end] = figure.split_text("<circle").list()[1..].map(dot => Spot {
+    x: reading.numbers(reading.attribute(dot, "cx"))[0],
+    y: reading.numbers(reading.attribute(dot, "cy"))[0],
+  }) else panic("a loop has two ends")
+
+  slide = (end.x - start.x) / F64(3 * cubes[cubes.size - 1].x)
+  expect slide.abs() > 2.0 and end.y == start.y
+  centers = cubes
+    .sorted_by(cube => cube.x + cube.y + cube.z)
+    .map(
+      cube => start.shifted(
+        5.0 * F64(2 * cube.x - cube.y - cube.z) + slide * F64(cube.x + cube.y + cube.z),
+        5.0 * 3.0.sqrt() * F64(cube.z - cube.y),
+      )
+    )
+
+  // A cube's three faces meet at its nearest corner, which is the third one of each.
+  for tone in colors[..3] {
+    faces = figure.split_text("<path fill='{tone}'").list()[1..]
+    expect faces.size == centers.size
+    for i, face in faces {
+      corners = reading.numbers(reading.attribute(face, "d").trim_chars(path_letters))
+      expect between(Spot { x: corners[4], y: corners[5] }, centers[i]) < 0.5
+    }
+  }
+}
