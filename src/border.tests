@@ -1,7 +1,7 @@
 import ./drawing
 import ./reading
-import ./rosette { Recipe }
-import ./samples
+import ./rosette { Recipe, Symmetry }
+import ./samples { SmallGap, SmallRadius }
 import ./verdict
 
 test "one copy is the motif itself" (seed: Int) {
@@ -37,11 +37,13 @@ test "a bridge never ends at an overpass" (seed: Int, across: Few, down: Few, ro
 
 test "the border of a generated motif is impossible, and in one piece" (
   seed: Int,
+  symmetry: Symmetry,
+  radius: SmallRadius,
   across: Few,
   down: Few,
   room: Few,
 ) {
-  motif = rosette.generate(Recipe { seed, symmetry: 2, radius: 3 })
+  motif = rosette.generate(Recipe { seed, symmetry, radius })
   judged = verdict.judge(repeat(motif, Layout { across, down, gap: room - 1 }))
   expect judged.is_impossible() and judged.pieces == 1
 }
@@ -73,8 +75,6 @@ fn model_periods(motif: Network, gap: Int) -> (Point, Point) {
 
   (rightward, downward)
 }
-
-type SmallGap = Int where 0 <= it <= 7
 
 test "a frame is copies at the stated spacing, and the same bridges between each pair" (
   seed: Int,

@@ -1,7 +1,8 @@
 // These tests run the real main on a simulated machine.
-import server/scenarios { CommandResult, check_concurrent, read_file, run_command }
+import server/scenarios { CommandResult, check_concurrent, read_file, run_command, write_file }
+import ./audit
 import ./reading
-import ./samples { SmallPitch }
+import ./samples { SmallGap, SmallPitch, SmallRadius }
 
 fn with_tool(scene: fn()) {
   files = [
@@ -13,6 +14,13 @@ fn with_tool(scene: fn()) {
 }
 
 fn saved(path: Str) -> Text { read_file(path) else panic("the file wasn't saved") }
+
+// Runs a command, and checks that both files and the printed verdict are about this design.
+fn expect_run_makes(command: Str, design: Network, length: Int) {
+  outcome = run_command("{command} -o a")
+  in_key = audit.check_key(saved("a/key.svg"), saved("a/ornament.svg"), design, length)
+  expect outcome == CommandResult { stdout: "{in_key}\n" }
+}
 
 test "a drawing gives the same ornament from a file and from standard input" with scenarios {
   with_tool(() => {
@@ -78,10 +86,8 @@ test "--across makes a row, and --down a column, with the gap and length given" 
 }
 
 type Few = Int where 1 <= it <= 4
-type SmallGap = Int where 0 <= it <= 6
-type SmallRadius = Int where 2 <= it <= 6
 
-test "a drawing's ornament is the border that was asked for" (
+test "a drawing's ornament and key show the border that was asked for" (
   across: Few,
   down: Few,
   gap: SmallGap,
@@ -89,9 +95,37 @@ test "a drawing's ornament is the border that was asked for" (
 ) with scenarios {
   with_tool(() => {
     options = "--across {across} --down {down} --gap {gap} --length {length}"
-    expect run_command("draw star.txt {options} -o a").exit_code == 0
     design = border.repeat(drawing.parse(samples.star), Layout { across, down, gap })
-    expect reading.shows(saved("a/ornament.svg"), design, length)
+    expect_run_makes("draw star.txt {options}", design, length)
+  })
+}
+
+test "a generated border's key traces an impossible loop on its beams" (
+  seed: Int,
+  symmetry: Symmetry,
+  radius: SmallRadius,
+  across: Few,
+  down: Few,
+  gap: SmallGap,
+) with scenarios {
+  with_tool(() => {
+    recipe = "--seed {seed} --symmetry {symmetry} --radius {radius}"
+    layout = "--across {across} --down {down} --gap {gap}"
+    motif = rosette.generate(Recipe { seed, symmetry, radius })
+    design = border.repeat(motif, Layout { across, down, gap })
+    expect_run_makes("generate {recipe} {layout} --tones white gray navy --ink red", design, 4)
+    expect saved("a/key.svg").contains(">Impossible")
+  })
+}
+
+test "bridges can make a border impossible, though its motif could be built" with scenarios {
+  with_tool(() => {
+    write_file("beam.txt", "o---o")
+    expect_run_makes("draw beam.txt", drawing.parse("o---o"), 4)
+    expect saved("a/key.svg").contains(">Not impossible")
+    hourglass = drawing.parse("o---o\n \\ /\n  o\n / \\\no---o")
+    expect_run_makes("draw beam.txt --down 2", hourglass, 4)
+    expect saved("a/key.svg").contains(">Impossible: found 2 loops")
   })
 }
 

@@ -1,7 +1,5 @@
 import ./drawing
-import ./samples
-
-type SmallRadius = Int where 2 <= it <= 8
+import ./samples { SmallRadius }
 
 test "a generated design is impossible, symmetric and within its radius" (
   seed: Int,

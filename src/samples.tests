@@ -8,6 +8,8 @@ pub const window: Str = embed "../examples/window.txt"
 pub const star: Str = embed "../examples/star.txt"
 
 pub type SmallPitch = Int where 3 <= it <= 7
+pub type SmallGap = Int where 0 <= it <= 7
+pub type SmallRadius = Int where 2 <= it <= 8
 
 // A random network on a small patch of the grid. It may be sparse or full, and in several pieces.
 pub fn scribble(seed: Int) -> Network {
