@@ -8,6 +8,7 @@
 //       o--- x
 //      /
 //     z
+import ./plane
 
 pub type Axis = x | y | z
 
@@ -80,6 +81,8 @@ pub fn Point.scaled(self, factor: Int) -> Point { Point { u: @u * factor, v: @v 
 
 // Turns the point about the origin.
 pub fn Point.turned(self, sixths: Sixths) -> Point {
+  claim plane.place_of(result) == plane.turned(plane.place_of(self), sixths)
+
   origin.moved(Direction.east.turned(sixths), @u).moved(Direction.north_west.turned(sixths), @v)
 }
 

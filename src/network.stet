@@ -1,5 +1,7 @@
 // A design: the links of the grid that carry a beam, and where beams cross without joining.
 import ./grid { Axis, Direction, Point, Sixths }
+import ./plane { beside, has_beam_at, middle, place_of }
+import ./space
 
 // A beam that's one grid step long. It runs forward along its axis.
 pub data Link { from: Point, axis: Axis }
@@ -9,6 +11,8 @@ pub fn Link.to(self) -> Point { @from.moved(@axis.forward()) }
 pub fn Link.forward(self) -> Step { Step { from: @from, direction: @axis.forward() } }
 
 pub fn Link.turned(self, sixths: Sixths) -> Link {
+  claim middle(result) == plane.turned(middle(self), sixths)
+
   Step { from: @from.turned(sixths), direction: @axis.forward().turned(sixths) }.link()
 }
 
@@ -50,7 +54,12 @@ pub fn Network.node(self, at: Point, axis: Axis) -> Node {
   Node { at, strand: if @overpasses.has(at) { axis } else { none } }
 }
 
-pub fn Network.has(self, step: Step) -> Bool { @links.has(step.link()) }
+pub fn Network.has(self, step: Step) -> Bool {
+  claim result
+    == has_beam_at(@links, beside(place_of(step.from), step.direction.axis, step.direction.sign))
+
+  @links.has(step.link())
+}
 
 pub fn Network.departure(self, step: Step) -> Node { @node(step.from, step.direction.axis) }
 
@@ -58,11 +67,19 @@ pub fn Network.arrival(self, step: Step) -> Node { @node(step.to(), step.directi
 
 // The directions in which beams leave a point.
 pub fn Network.arms(self, at: Point) -> List<Direction> {
+  claim result.size == plane.arm_count(@links, place_of(at))
+  claim result
+    == Direction.all.filter(way => has_beam_at(@links, beside(place_of(at), way.axis, way.sign)))
+
   Direction.all.filter(direction => @has(Step { from: at, direction }))
 }
 
 // Says whether two or three beams run straight through a point, and no beam ends there.
 pub fn Network.is_crossing(self, at: Point) -> Bool {
+  claim if result {
+    any axis: Axis { plane.crosses_at(@links, place_of(at), axis) }
+  }
+
   arms = @arms(at)
   arms.size >= 4 and arms.all(arm => arms.has(arm.opposite()))
 }
@@ -74,6 +91,13 @@ pub fn Network.steps_from(self, node: Node) -> List<Step> {
 
 // Every point of the grid that a beam touches.
 pub fn Network.points(self) -> Set<Point> {
+  claim every link in @links {
+    result.has(link.from)
+      and any end in result { space.is_one_step(link.from, link.axis.forward(), end) }
+  }
+
+  claim every at: Point { result.has(at) or plane.arm_count(@links, place_of(at)) == 0 }
+
   var points = Set<Point>()
   for link in @links { points.extend([link.from, link.to()]) }
   points
