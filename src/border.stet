@@ -1,10 +1,25 @@
 // Repeats a motif along a strip or around a frame, and ties each copy to the next with bridges.
+part proofs/border
+
 import ./grid { Direction, Extent, Point }
 import ./network { Link, Network, Step }
+import ./plane
+import ./space { is_loop }
 
 pub data Layout { across: Int, down: Int, gap: Int } where across >= 1 and down >= 1 and gap >= 0
 
 fn stamp(edit design: Network, part: Network, offset: Point) {
+  claim every link in old design.links { design.links.has(link) }
+  claim if offset == grid.origin {
+    every link in part.links { design.links.has(link) }
+  }
+
+  claim every at, _ in design.overpasses {
+    (old design.overpasses).has(at) or any source, _ in part.overpasses {
+      at.u == source.u + offset.u and at.v == source.v + offset.v
+    }
+  }
+
   for link in part.links {
     design.links.add(Link { ..link, from: link.from.plus(offset) })
   }
@@ -68,6 +83,8 @@ fn outermost(
 // The shortest bridge from the motif to its copy at an offset, or the two outermost if there's a
 // tie. A bridge keeps off overpasses, and inside the pair's extent, so it can't spoil any copy.
 fn bridges(motif: Network, offset: Point) -> Network {
+  claim result.overpasses.is_empty()
+
   near_side = motif.points().filter(point => not motif.overpasses.has(point)).keys()
   far_side = near_side.map(point => point.plus(offset))
   room = Extent.of(near_side + far_side)
@@ -90,6 +107,20 @@ fn sideways(point: Point, offset: Point) -> Int {
 
 // Puts copies in a line, with the first one at `start`.
 fn add_side(edit design: Network, motif: Network, start: Point, period: Point, copies: Int) {
+  claim every link in old design.links { design.links.has(link) }
+  claim if start == grid.origin and copies >= 1 {
+    every link in motif.links { design.links.has(link) }
+  }
+
+  claim every extent: Extent {
+    if has_overpasses_inside(extent, motif)
+        and clears(extent, start)
+        and clears(extent, period)
+        and spares(old design, motif, extent) {
+      spares(design, motif, extent)
+    }
+  }
+
   for i in 0..copies { stamp(edit design, motif, start.plus(period.scaled(i))) }
   if copies == 1 { return }
   ties = bridges(motif, period)
@@ -97,6 +128,13 @@ fn add_side(edit design: Network, motif: Network, start: Point, period: Point, c
 }
 
 pub fn repeat(motif: Network, layout: Layout) -> Network {
+  // Neither another copy nor a bridge cuts a loop of the motif, so an impossible one stays so.
+  claim if plane.overpasses_are_crossings(motif) {
+    every steps: [Step] {
+      if is_loop(motif, steps) { is_loop(result, steps) }
+    }
+  }
+
   extent = Extent.of(motif.points().keys())
   rightward = grid.origin.moved(:east, (extent.right - extent.left).ceil_div(2) + layout.gap)
 
@@ -111,6 +149,16 @@ pub fn repeat(motif: Network, layout: Layout) -> Network {
 
   for column in [0, layout.across - 1] {
     add_side(edit design, motif, rightward.scaled(column), downward, layout.down)
+  }
+
+  prove encloses(extent, motif)
+  proof overpasses_are_inside(extent, motif)
+  prove clears(extent, rightward) and clears(extent, downward)
+  prove if has_overpasses_inside(extent, motif) { spares(design, motif, extent) }
+  prove every steps: [Step] {
+    if spares(design, motif, extent) and is_loop(motif, steps) { is_loop(design, steps) }
+  } by {
+    loops_are_kept(design, motif, extent, steps)
   }
 
   design

@@ -98,8 +98,14 @@ pub fn Point.row(self) -> Int { -@v }
 // The columns and rows that some points span, including both ends.
 pub data Extent { left: Int, right: Int, top: Int, bottom: Int }
 
+pub spec fn Extent.covers(self, at: plane.Place) -> Bool {
+  2 * @left <= 2 * at.u - at.v <= 2 * @right and 2 * @top <= -at.v <= 2 * @bottom
+}
+
 pub fn Extent.of(points: [Point]) -> Extent {
   require not points.is_empty()
+
+  claim every point in points { result.covers(plane.place_of(point)) }
 
   columns = points.map(point => point.column()).sorted()
   rows = points.map(point => point.row()).sorted()

@@ -33,6 +33,10 @@ pub spec fn crosses_at(links: Set<Link>, at: Place, axis: Axis) -> Bool {
   runs_through(links, at, axis) and runs_through(links, at, turned_axis(axis, 2))
 }
 
+pub spec fn overpasses_are_crossings(design: Network) -> Bool {
+  every at, on_top in design.overpasses { crosses_at(design.links, place_of(at), on_top) }
+}
+
 pub spec fn arm_count(links: Set<Link>, at: Place) -> Int {
   Direction.all.count(way => has_beam_at(links, beside(at, way.axis, way.sign)))
 }

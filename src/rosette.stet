@@ -106,7 +106,7 @@ type Sketch {
 
   // Three beams never cross at one point, where no choice of the top one would be symmetric.
   claim every at: Point { arm_count(@design.links, place_of(at)) <= 4 }
-  claim every at, on_top in @design.overpasses { crosses_at(@design.links, place_of(at), on_top) }
+  claim plane.overpasses_are_crossings(@design)
   claim every at, _ in @design.overpasses {
     every sixths in @turns {
       has_overpass_at(@design.overpasses, turned(place_of(at), sixths))
@@ -174,9 +174,7 @@ fn Sketch.add_overpasses(edit self, point: Point) {
   }
 
   for i, sixths in @turns {
-    invariant every at, on_top in @design.overpasses {
-      crosses_at(@design.links, place_of(at), on_top)
-    }
+    invariant plane.overpasses_are_crossings(@design)
 
     invariant every at, _ in old @design.overpasses { @design.overpasses.has(at) }
     invariant every done in @turns[..i] {
@@ -224,7 +222,7 @@ const tries_for_a_ring = 60
 
 fn propose(edit rng: Rng, recipe: Recipe) -> Network {
   claim is_symmetric(result, 6 / recipe.symmetry)
-  claim every at, on_top in result.overpasses { crosses_at(result.links, place_of(at), on_top) }
+  claim plane.overpasses_are_crossings(result)
 
   var sketch = Sketch { turns: recipe.turns() }
   for _ in 0..rng.between(2, 2 + recipe.radius / recipe.symmetry) {
@@ -250,7 +248,7 @@ fn is_acceptable(design: Network) -> Bool {
 pub fn generate(recipe: Recipe) -> Network {
   claim any steps: [Step] { is_loop(result, steps) and not is_displaced_by(steps, 0) }
   claim is_symmetric(result, 6 / recipe.symmetry)
-  claim every at, on_top in result.overpasses { crosses_at(result.links, place_of(at), on_top) }
+  claim plane.overpasses_are_crossings(result)
 
   var rng = random.new(recipe.seed)
   loop {
