@@ -5,11 +5,13 @@ import io
 import ./border { Layout }
 import ./drawing { DrawingError }
 import ./key
-import ./network { Network }
+import ./network { Network, Step }
 import ./ornament { Palette }
 import ./picture
+import ./plane
 import ./report
 import ./rosette { Recipe, Symmetry }
+import ./space { is_displaced_by, is_loop }
 import ./verdict
 
 // Sizes and counts stop at a million, which is far beyond any poster. The limit is only there to
@@ -56,6 +58,12 @@ fn Options.palette(self) -> Palette {
 }
 
 fn motif_for(command: Command) -> Network {
+  claim if succeeds and command is :generate(wanted) {
+    plane.is_symmetric(result, 6 / wanted.symmetry)
+      and plane.overpasses_are_crossings(result)
+      and space.has_impossible_loop(result)
+  }
+
   match command {
     :draw(file) => drawing.parse(io.reader_or_stdin(file.path()).read_all().utf8_lossy())
     :generate(Generate { seed, symmetry, radius, drawing: save_as }) => {
@@ -76,8 +84,48 @@ fn save_pair(folder: Path, ornament_svg: Str, key_svg: Str) {
 }
 
 fn run(options: Options) {
+  // The design is the border that was asked for, and a generated motif has the symmetry asked for.
+  claim before border.repeat(motif, layout) {
+    layout.across == options.across
+      and layout.down == options.down
+      and layout.gap == options.gap
+      and if options.command is :generate(wanted) { plane.is_symmetric(motif, 6 / wanted.symmetry) }
+  }
+
+  claim before key.draw(subject, _, _) {
+    subject.pitch == options.length
+      and last border.repeat returned design
+      and identical(subject.design, design)
+  }
+
+  // The verdict is about the whole border, and a generated one is always impossible.
+  claim before key.draw(subject, _, judged) {
+    (every found in judged.contradictions { verdict.is_contradiction(subject.design, found) })
+      and every steps: [Step] {
+        if is_loop(subject.design, steps) { judged.is_impossible() or is_displaced_by(steps, 0) }
+      }
+  }
+
+  claim before key.draw(_, _, judged) {
+    if options.command is :generate(_) { judged.is_impossible() }
+  }
+
+  // What's saved is that key, and the picture of that design.
+  claim before save_pair(_, ornament_svg, key_svg) {
+    any key.draw(subject, art, _) returned image {
+      key_svg == image
+        and ornament_svg == art.document("Beam ornament")
+        and identical(
+          art,
+          ornament.draw(picture.paint(subject.design, subject.pitch), subject.palette),
+        )
+    }
+  }
+
   layout = Layout { across: options.across, down: options.down, gap: options.gap }
-  design = border.repeat(motif_for(options.command), layout)
+  motif = motif_for(options.command)
+  design = border.repeat(motif, layout)
+  prove if options.command is :generate(_) { space.has_impossible_loop(design) }
   judged = verdict.judge(design)
 
   subject = key.Subject { design, pitch: options.length, palette: options.palette() }

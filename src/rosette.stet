@@ -8,7 +8,7 @@ import ./plane {
   Place, arm_count, crosses_at, has_beam_at, has_overpass_at, is_symmetric, links_are_symmetric,
   middle, place_of, runs_through, turned,
 }
-import ./space { is_displaced_by, is_loop }
+import ./space
 import ./verdict
 
 pub type Symmetry = Int where it == 2 or it == 3 or it == 6, "has to be 2, 3 or 6"
@@ -246,7 +246,7 @@ fn is_acceptable(design: Network) -> Bool {
 
 // Proposes designs until one is impossible and in one piece.
 pub fn generate(recipe: Recipe) -> Network {
-  claim any steps: [Step] { is_loop(result, steps) and not is_displaced_by(steps, 0) }
+  claim space.has_impossible_loop(result)
   claim is_symmetric(result, 6 / recipe.symmetry)
   claim plane.overpasses_are_crossings(result)
 

@@ -50,6 +50,10 @@ pub spec fn is_displaced_by(steps: [Step], gap: Int) -> Bool {
     and displacement(steps, :z) == gap
 }
 
+pub spec fn has_impossible_loop(network: Network) -> Bool {
+  any steps: [Step] { is_loop(network, steps) and not is_displaced_by(steps, 0) }
+}
+
 // One coordinate of a beam's place in space, at a point of the page.
 pub spec fn coordinate(
   network: Network,
