@@ -3,9 +3,9 @@ import ./reading
 import ./samples
 
 // How many times the polygons go counterclockwise around a spot.
-fn winding(outlines: [List<Spot>], spot: Spot) -> Int {
+fn winding(shapes: [List<Spot>], spot: Spot) -> Int {
   var turns = 0
-  for corners in outlines {
+  for corners in shapes {
     for i, a in corners {
       b = corners[(i + 1) % corners.size]
       if (a.y < spot.y) != (b.y < spot.y)
@@ -22,14 +22,14 @@ test "the SVG covers each small triangle once in its own tone, and never in anot
   painted = picture.paint(samples.scribble(seed), 3)
   image = draw(painted, Palette {}).document("Beam ornament")
   for face in Axis.all {
-    outlines = reading.polygons(image, "{face.name}-faces")
+    shapes = reading.polygons(image, "{face.name}-faces")
     for u in -6..16 {
       for v in -6..16 {
         for points_up in [true, false] {
           corner = Spot.of(Point { u, v })
           inside = Spot { x: corner.x + 5.0, y: corner.y + if points_up { -3.0 } else { 3.0 } }
           is_shown = painted.get(Triangle { corner: Point { u, v }, points_up })?.face == face
-          expect winding(outlines, inside) == if is_shown { 1 } else { 0 }
+          expect winding(shapes, inside) == if is_shown { 1 } else { 0 }
         }
       }
     }
