@@ -81,7 +81,16 @@ pub fn Network.is_crossing(self, at: Point) -> Bool {
   }
 
   arms = @arms(at)
-  arms.size >= 4 and arms.all(arm => arms.has(arm.opposite()))
+  if arms.size < 4 or not arms.all(arm => arms.has(arm.opposite())) { return false }
+
+  // These steps keep the search short.
+  prove every way: Direction {
+    arms.has(way) == has_beam_at(@links, beside(place_of(at), way.axis, way.sign))
+  }
+
+  prove every axis: Axis { arms.has(axis.forward()) == arms.has(axis.backward()) }
+  proof plane.balanced_arms_cross(@links, place_of(at))
+  true
 }
 
 pub fn Network.steps_from(self, node: Node) -> List<Step> {

@@ -125,3 +125,15 @@ pub proof fn only_one_pair_crosses(links: Set<Link>, at: Place, one: Axis, other
 
   claim one == other
 }
+
+// Along this axis, beams leave the place both ways or not at all.
+pub spec fn is_balanced(links: Set<Link>, at: Place, axis: Axis) -> Bool {
+  has_beam_at(links, beside(at, axis, 1)) == has_beam_at(links, beside(at, axis, -1))
+}
+
+pub proof fn balanced_arms_cross(links: Set<Link>, at: Place) {
+  require arm_count(links, at) >= 4
+  require is_balanced(links, at, :x), is_balanced(links, at, :y), is_balanced(links, at, :z)
+
+  claim crosses_at(links, at, :x) or crosses_at(links, at, :y) or crosses_at(links, at, :z)
+}
