@@ -125,6 +125,8 @@ fn run(options: Options) {
   layout = Layout { across: options.across, down: options.down, gap: options.gap }
   motif = motif_for(options.command)
   design = border.repeat(motif, layout)
+
+  // The border keeps the motif's loops, so the verdict has one to find.
   prove if options.command is :generate(_) { space.has_impossible_loop(design) }
   judged = verdict.judge(design)
 

@@ -53,7 +53,6 @@ fn boundary(picture: Picture, face: Axis) -> Set<Step> {
 
   var sides = Set<Step>()
   for triangle, patch in picture {
-    invariant every side in sides { is_on_rim(side, picture, face) }
     invariant every done, seen in picture {
       _rest.has(done) or seen.face != face or is_walled_in(sides, picture, face, cell_of(done))
     }

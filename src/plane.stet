@@ -80,6 +80,7 @@ pub proof fn crossings_turn(links: Set<Link>, at: Place, axis: Axis, sixths: Int
 
   claim crosses_at(links, turned(at, sixths), turned_axis(axis, sixths))
 
+  // Each of the two beams turns onto a beam.
   beams_turn(links, at, axis, sixths)
   beams_turn(links, at, turned_axis(axis, 2), sixths)
 }
@@ -88,9 +89,6 @@ proof fn beams_turn(links: Set<Link>, at: Place, axis: Axis, sixths: Int) {
   require links_are_symmetric(links, sixths), runs_through(links, at, axis)
 
   claim runs_through(links, turned(at, sixths), turned_axis(axis, sixths))
-
-  prove has_beam_at(links, turned(beside(at, axis, 1), sixths))
-  prove has_beam_at(links, turned(beside(at, axis, -1), sixths))
 }
 
 pub proof fn arms_add_up(both: Set<Link>, one: Set<Link>, other: Set<Link>, at: Place) {

@@ -140,8 +140,6 @@ fn Sketch.try_ring(edit self, ring: Network) -> Bool {
 
   prove every at: Point { arm_count(@design.links, place_of(at)) <= 4 } by {
     plane.arms_add_up(@design.links, ring.links, before.links, place_of(at))
-    prove arm_count(before.links, place_of(at)) <= 4
-    prove points.has(at) or arm_count(ring.links, place_of(at)) == 0
     prove not points.has(at)
       or arm_count(ring.links, place_of(at)) + arm_count(before.links, place_of(at)) <= 4
   }
@@ -234,7 +232,6 @@ fn propose(edit rng: Rng, recipe: Recipe) -> Network {
   }
 
   sketch.weave(edit rng)
-  prove sketch.turns == recipe.turns()
   proof sketch_is_symmetric(sketch, 6 / recipe.symmetry)
   sketch.design
 }

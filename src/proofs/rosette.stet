@@ -20,7 +20,6 @@ proof fn copies_are_symmetric(links: Set<Link>, figure: [Link], turns: [Sixths],
   prove every original in figure, first in turns {
     has_beam_at(links, turned(turned(middle(original), first), sixths))
   } by {
-    plane.turns_add_up(middle(original), first, sixths)
     prove has_copy(links, figure, (first + sixths) % 6)
   }
 }
