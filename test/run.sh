@@ -34,6 +34,15 @@ cmp first/key.svg second/key.svg
 expect_exit 0 "$PROGRAM" generate --radius 100 -o wide
 expect_text out 'Impossible: found'
 
+# Large values arrive whole. Two triangles and the gap are 1,002 steps of 500 pixels, and the ends
+# of the beams and the margins add 40.
+expect_exit 0 "$PROGRAM" draw triangle.txt --across 2 --gap 1000 --length 50 -o long
+expect_text long/ornament.svg 'width="501040"'
+
+# Bridges of the same length are compared along all of it.
+expect_exit 0 "$PROGRAM" draw triangle.txt --down 2 --gap 1000 -o tall
+expect_text out 'Impossible: found'
+
 expect_exit 2 "$PROGRAM" draw missing -o art
 expect_text err 'no such file or folder'
 
