@@ -64,6 +64,10 @@ fn motif_for(command: Command) -> Network {
       and space.has_impossible_loop(result)
   }
 
+  claim before rosette.generate(recipe) {
+    command is :generate(wanted) and recipe.seed == wanted.seed and recipe.radius == wanted.radius
+  }
+
   match command {
     :draw(file) => drawing.parse(io.reader_or_stdin(file.path()).read_all().utf8_lossy())
     :generate(Generate { seed, symmetry, radius, drawing: save_as }) => {
