@@ -36,3 +36,40 @@ test "each printed sum is right, for every loop that it stands for" (seed: Int) 
     expect family.members.all(found => totals == [found.gap, found.gap, found.gap])
   }
 }
+
+// The loop's links at each of the six turns, each time moved so that the least is at the origin.
+fn poses(steps: [Step]) -> List<List<(Int, Int, Int)>> {
+  List.filled_by(6, sixths => {
+    links = steps.map(step => step.link().turned(sixths))
+    sorted = links.map(link => (link.from.u, link.from.v, Int(link.axis))).sorted()
+    sorted.map(((u, v, axis)) => (u - sorted[0].0, v - sorted[0].1, axis))
+  })
+}
+
+test "loops are listed together just if one can be moved and turned onto the other" (seed: Int) {
+  listed = families(verdict.judge(samples.scribble(seed)))
+  expect listed.map(family => family.members[0].steps.size).is_sorted()
+  for family in listed {
+    shape = poses(family.members[0].steps)
+    for other in listed {
+      for found in other.members {
+        expect shape.has(poses(found.steps)[0]) == (other.number == family.number)
+      }
+    }
+  }
+}
+
+test "a loop and its mirror image are different shapes" {
+  pair = drawing.parse("""
+          o               o
+         / \\             / \\
+        /   \\           /   \\
+       /     \\         /     \\
+      /       o       o       \\
+     /       /         \\       \\
+    o       /           \\       o
+     \\     /             \\     /
+      o---o               o---o
+    """)
+  expect families(verdict.judge(pair)).size == 2
+}
