@@ -65,3 +65,18 @@ test "the SVG shows the design's beams, and no others" (seed: Int, pitch: sample
   expect reading.beams(image, pitch) == design.links
   expect reading.shows(image, design, pitch)
 }
+
+test "the SVG has ink wherever a surface ends, and nowhere else" (seed: Int) {
+  painted = picture.paint(samples.scribble(seed), 3)
+  var inked = reading.inked(draw(painted, Palette {}).document("Beam ornament"))
+  var stray = copy inked
+  for triangle, patch in painted {
+    for side in triangle.sides() {
+      goes_on = painted.get(Triangle.right_of(side)) is some(next) and patch.is_flush_with(next)
+      expect inked.has(side.link()) != goes_on
+      stray.swap_remove(side.link())
+    }
+  }
+
+  expect stray.is_empty()
+}

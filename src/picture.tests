@@ -16,17 +16,20 @@ fn real_corner(network: Network, at: Point) -> List<Solid> {
   })
 }
 
+// A flat surface: the axis that it looks along, and where it is on that axis.
+data Surface { face: Axis, level: F64 }
+
 // Looks along the line (u + t, v + t, t), from large t to small, and returns the first face on it.
-fn first_face(solids: [Solid], u: F64, v: F64) -> Axis? {
+fn first_surface(solids: [Solid], u: F64, v: F64) -> Surface? {
   start = [u, v, 0.0]
-  var nearest = -F64.infinity(), seen: Axis? = none
+  var nearest = -F64.infinity(), seen: Surface? = none
   for solid in solids {
     for face in Axis.all {
       t = solid.high[Int(face)] - start[Int(face)]
       is_on_face = [0, 1, 2].all(i => i == Int(face) or solid.low[i] < start[i] + t < solid.high[i])
       if is_on_face and t > nearest {
         nearest = t
-        seen = face
+        seen = Surface { face, level: solid.high[Int(face)] }
       }
     }
   }
@@ -36,6 +39,7 @@ fn first_face(solids: [Solid], u: F64, v: F64) -> Axis? {
 
 // Compares every triangle that is nearer to this point of the grid than to any other.
 fn expect_sound_corner(network: Network, picture: Picture, pitch: Pitch, at: Point) {
+  var surfaces = Map<Triangle, Surface>()
   for u in -pitch..=pitch {
     for v in -pitch..=pitch {
       for points_up in [true, false] {
@@ -49,8 +53,19 @@ fn expect_sound_corner(network: Network, picture: Picture, pitch: Pitch, at: Poi
         if toward_neighbors.any(twice => twice.abs() > F64(pitch) + 0.01) { continue }
 
         corner = Point { u: at.u * pitch + u, v: at.v * pitch + v }
-        expect picture.get(Triangle { corner, points_up })?.face
-          == first_face(real_corner(network, at), middle_u, middle_v)
+        triangle = Triangle { corner, points_up }
+        seen = first_surface(real_corner(network, at), middle_u, middle_v)
+        expect picture.get(triangle)?.face == seen?.face
+        if seen is some(surface) { surfaces[triangle] = surface }
+      }
+    }
+  }
+
+  // A line of ink is drawn between two triangles unless they're flush.
+  for triangle, surface in surfaces {
+    for beside in triangle.sides().map(Triangle.right_of) {
+      if surfaces.get(beside) is some(other) {
+        expect picture[triangle].is_flush_with(picture[beside]) == (surface == other)
       }
     }
   }

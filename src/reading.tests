@@ -1,7 +1,7 @@
 // Reads the saved pictures back, as someone who had only the files would. The geometry here is
 // worked out afresh, so that it can't share a mistake with the code that draws.
 import ./grid { Axis, Direction, Point }
-import ./network { Link, Network }
+import ./network { Link, Network, Step }
 import ./picture { Pitch, Triangle }
 import ./svg { Bounds, Spot }
 
@@ -136,4 +136,21 @@ pub fn beams(image: Str, pitch: Pitch) -> Set<Link> {
 pub fn shows(image: Str, design: Network, pitch: Pitch) -> Bool {
   painted = picture.paint(design, pitch).map((triangle, patch) => (triangle, patch.face))
   faces(image) == Map.of_pairs(painted)
+}
+
+// The sides of small triangles that have a line of ink on them.
+pub fn inked(image: Str) -> Set<Link> {
+  [path] = paths(image, "edges") else panic("there's one path for the edges")
+  expect 0.2 < numbers(attribute(path, "stroke-width"))[0] < 2.0
+  var links = Set<Link>()
+  for line in attribute(path, "d").split('M').list()[1..] {
+    [from, to] = numbers(line).chunks(2).map(pair => point_at(Spot { x: pair[0], y: pair[1] }, 1))
+      else panic("a line has two ends")
+    (direction, length) = line_between(from, to)
+    for done in 0..length {
+      links.add(Step { from: from.moved(direction, done), direction }.link())
+    }
+  }
+
+  links
 }
