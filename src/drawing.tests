@@ -53,3 +53,13 @@ test "what's written reads back as the same network" (seed: Int) {
   expect Map.of_pairs(reread.overpasses.map((at, on_top) => (at.plus(shift), on_top)))
     == design.overpasses
 }
+
+// The proof that a border keeps its motif's loops relies on this.
+test "however a mark is changed, an overpass is only ever where beams cross" {
+  var bytes = copy samples.star.bytes
+  bytes[each(0..bytes.size)] = each('o', '-', '/', '\\')
+  design = parse(bytes.utf8_lossy()) catch _ { Network {} }
+  for at, on_top in design.overpasses {
+    expect design.is_crossing(at) and design.arms(at).has(on_top.forward())
+  }
+}
