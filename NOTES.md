@@ -26,7 +26,8 @@
   z, x.
 - A generated motif is in one piece, and may have more symmetry than was asked for. At a small
   radius, different seeds can give the same motif.
-- Symmetry is that of the network. The shading doesn't turn with it, since the light stays put.
+- Symmetry is that of the motif's network, and not of a border made from it. The shading doesn't
+  turn with it, since the light stays put.
 - Copies are spaced by the rectangle around the motif, rounded up to whole steps across and to an
   even number of rows down. Neighbors that don't touch are tied by the shortest bridge, or by the
   two outermost if several are as short. A bridge keeps off overpasses, and inside the rectangle
