@@ -113,12 +113,12 @@ fn model_bridges(motif: Network, offset: Point) -> List<List<Point>> {
   loop {
     var walks: List<List<Point>> = near.map(start => [start])
     for steps_left in reverse 0..=length {
-      walks.retain(walk => {
-        at = walk[walk.size - 1]
+      good_ends = Set.of(walks.map(walk => walk[walk.size - 1])).filter(at => {
         is_in_reach = far.any(end => end.plus(at.scaled(-1)).radius() <= steps_left)
         is_in_reach and room.has(at) and not overpasses.has(at)
       })
 
+      walks.retain(walk => good_ends.has(walk[walk.size - 1]))
       if steps_left > 0 {
         walks =
           walks.flat_map(walk => Direction.all.map(way => walk + [walk[walk.size - 1].moved(way)]))
@@ -150,6 +150,7 @@ fn expect_outermost_bridges(motif: Network, gap: Int) {
 }
 
 test "neighbors are tied by the two outermost of the shortest bridges" (seed: Int, gap: SmallGap) {
+  set_time_limit(120s)  // The model lists every shortest bridge, and there may be thousands.
   expect_outermost_bridges(samples.scribble(seed), gap)
 }
 
