@@ -96,6 +96,32 @@ fn expect_ornament_beneath(map: Str, ornament: Str) {
   expect reading.view_box(map) == reading.view_box(ornament)
 }
 
+// The strip of a link that one color's trace paints, as distances across the page in pixels.
+data Stripe { path: Int, low: F64, high: F64 }
+
+// Where traces of different shapes follow one link, they run side by side, so neither is hidden.
+pub fn expect_traces_apart(key: Str, pitch: Pitch) {
+  var stripes = Map<Link, List<Stripe>>()
+  for path, text in reading.paths(key, "contradictions") {
+    width = reading.numbers(reading.attribute(text, "stroke-width"))[0]
+    expect width > 0.0
+    for trace in reading.polygons(text, "contradictions") {
+      corners = corners_of(trace, pitch)
+      for i, corner in corners {
+        (direction, length) = reading.line_between(corner, corners[(i + 1) % corners.size])
+        middle = line_numbers(trace[i], 1.0)[Int(direction.axis)]
+        (low, high) = (middle - width / 2.0, middle + width / 2.0)
+        for done in 0..length {
+          link = Step { from: corner.moved(direction, done), direction }.link()
+          edit others = stripes.get_or_insert(link, [])
+          expect others.all(other => other.path == path or other.high < low or high < other.low)
+          others.push(Stripe { path, low, high })
+        }
+      }
+    }
+  }
+}
+
 // The lines of text on a page or a part of it.
 fn labels(image: Str) -> List<Str> {
   image.split_text("</text>")

@@ -3,12 +3,13 @@ import ./border { Layout }
 import ./drawing
 import ./grid { Point, Position }
 import ./reading
+import ./rosette { Recipe }
 import ./samples
 
-// At this pitch a grid step is 100 pixels, so a traced corner is plainly nearest to its own joint.
-fn key_of(design: Network) -> Text {
-  art = ornament.draw(picture.paint(design, 10), Palette {})
-  draw(Subject { design, pitch: 10, palette: Palette {} }, art, verdict.judge(design))
+// At a pitch of 10 a step is 100 pixels, so a traced corner is plainly nearest to its own joint.
+fn key_of(design: Network, pitch: Pitch = 10) -> Text {
+  art = ornament.draw(picture.paint(design, pitch), Palette {})
+  draw(Subject { design, pitch, palette: Palette {} }, art, verdict.judge(design))
 }
 
 fn nearest_point(spot: Spot) -> Point {
@@ -67,4 +68,9 @@ test "the map and the cards agree with the ornament" (seed: Int, pitch: samples.
 test "so they do for a frame, whose bridges make loops of their own" {
   motif = drawing.parse(each(samples.triangle, samples.window, samples.star, "o---o"))
   expect_sound_key(border.repeat(motif, Layout { across: 3, down: 3, gap: each(0, 1, 4) }), 3)
+}
+
+test "a large triangle isn't hidden by the shorter loops that share all of its beams" {
+  design = rosette.generate(Recipe { seed: 19, symmetry: 6, radius: 5 })
+  audit.expect_traces_apart(key_of(design, 4), 4)
 }
