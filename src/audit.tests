@@ -157,6 +157,7 @@ pub fn check_key(key: Str, ornament: Str, design: Network, pitch: Pitch) -> Text
   parts = (key.cut_text("</title>").1 else panic("no title")).split_text(">Loop ").list()
   [map] = figures(parts[0]) else panic("there's one map")
   expect_ornament_beneath(map, ornament)
+  expect_traces_apart(map, pitch)
 
   cards = parts[1..]
   paths = reading.paths(map, "contradictions").reversed()

@@ -3,7 +3,7 @@ import ./border { Layout }
 import ./drawing
 import ./grid { Point, Position }
 import ./reading
-import ./rosette { Recipe }
+import ./rosette { Recipe, Symmetry }
 import ./samples
 
 // At a pitch of 10 a step is 100 pixels, so a traced corner is plainly nearest to its own joint.
@@ -73,4 +73,14 @@ test "so they do for a frame, whose bridges make loops of their own" {
 test "a large triangle isn't hidden by the shorter loops that share all of its beams" {
   design = rosette.generate(Recipe { seed: 19, symmetry: 6, radius: 5 })
   audit.expect_traces_apart(key_of(design, 4), 4)
+}
+
+test "nothing is hidden on the map of a large design" (
+  seed: Int,
+  symmetry: Symmetry,
+  is_slender: Bool,
+) {
+  pitch = if is_slender { 4 } else { 3 }
+  image = key_of(rosette.generate(Recipe { seed, symmetry, radius: 15 }), pitch)
+  audit.expect_traces_apart(image, pitch)
 }
