@@ -22,6 +22,8 @@
   of them. A longer loop that isn't marked may be impossible too.
 - Loops are listed as one shape if one can be moved and turned onto the other. The printed sum is
   that of the copy which has the number in the key.
+- In the key, loops of different shapes run side by side where they share a beam. All of the traces
+  get thinner if that takes more than three lanes. Copies of one shape share a lane.
 - Where three beams cross without joining, the two lower ones follow the top one in the order x, y,
   z, x.
 - A generated motif is in one piece, and may have more symmetry than was asked for. At a small

@@ -3,6 +3,7 @@
 import markup
 import unicode/wrapping
 import ./grid { Direction }
+import ./lanes { Lane }
 import ./network { Network, Step }
 import ./ornament { Palette }
 import ./picture { Pitch }
@@ -38,9 +39,14 @@ fn left_of(direction: Direction) -> Spot {
   Spot { x: ahead.y / svg.cube_edge, y: -ahead.x / svg.cube_edge }
 }
 
-// How far inside the middle of its beams a loop is traced. Loops that share a beam usually get
-// different sides of it, or different lanes.
-fn inset(family: Family) -> F64 { svg.cube_edge * [0.5, 0.83, 0.17][(family.number - 1) % 3] }
+// A family, and the lane in which all of its loops are traced.
+data Track { family: Family, lane: Lane }
+
+fn tracks_of(families: [Family]) -> List<Track> {
+  routes = families.map(family => family.members.flat_map(found => counterclockwise(found.steps)))
+  assigned = lanes.assign(routes)
+  List.filled_by(families.size, i => Track { family: families[i], lane: assigned[i] })
+}
 
 fn trace_corners(steps: [Step], pitch: Pitch, distance: F64) -> List<Spot> {
   legs = report.legs_of(counterclockwise(steps))
@@ -53,11 +59,11 @@ fn trace_corners(steps: [Step], pitch: Pitch, distance: F64) -> List<Spot> {
   })
 }
 
-fn traces(family: Family, pitch: Pitch) -> Html {
-  outlines =
-    family.members.map(found => svg.polygon(trace_corners(found.steps, pitch, inset(family))))
+fn traces(track: Track, pitch: Pitch) -> Html {
+  Track { family, lane } = track
+  outlines = family.members.map(found => svg.polygon(trace_corners(found.steps, pitch, lane.inset)))
   """
-    <path class="contradictions" fill="none" stroke="{highlight(family)}" stroke-width="3.2" d="{outlines.join("")}"/>
+    <path class="contradictions" fill="none" stroke="{highlight(family)}" stroke-width="{number(lane.width)}" d="{outlines.join("")}"/>
 
     """
 }
@@ -70,16 +76,17 @@ fn badge(family: Family, at: Spot, radius: F64) -> Html {
 }
 
 // Numbers the first loop of each family, beside a link that has no number yet if there's one.
-fn badges(families: [Family], pitch: Pitch) -> List<Html> {
+fn badges(tracks: [Track], pitch: Pitch) -> List<Html> {
   var taken = Set<network.Link>()
-  families.map(family => {
+  tracks.map(track => {
+    Track { family, lane } = track
     steps = counterclockwise(family.members[0].steps)
     step = steps.first_where(each => not taken.has(each.link())) else steps[0]
     taken.add(step.link())
     (from, to) = (Spot.of(step.from.scaled(pitch)), Spot.of(step.to().scaled(pitch)))
     middle = Spot { x: (from.x + to.x) / 2.0, y: (from.y + to.y) / 2.0 }
     left = left_of(step.direction)
-    badge(family, middle.shifted(inset(family) * left.x, inset(family) * left.y), 7.0)
+    badge(family, middle.shifted(lane.inset * left.x, lane.inset * left.y), 7.0)
   })
 }
 
@@ -149,11 +156,12 @@ pub fn draw(subject: Subject, art: Figure, verdict: Verdict) -> Text {
 
   // The shortest loops are traced last, so that they're on top.
   families = report.families(verdict)
-  traced = families.reversed().map(family => traces(family, subject.pitch))
+  tracks = tracks_of(families)
+  traced = tracks.reversed().map(track => traces(track, subject.pitch))
   map_height = min(max_map_height, inner_width * art.bounds.height / art.bounds.width)
   map = Figure {
     ..art,
-    shapes: "<g opacity='0.25'>{art.shapes}</g>\n{traced}{badges(families, subject.pitch)}",
+    shapes: "<g opacity='0.25'>{art.shapes}</g>\n{traced}{badges(tracks, subject.pitch)}",
   }
 
   parts.push(map.fitted(Bounds {
