@@ -189,12 +189,49 @@ pub fn check_key(key: Str, ornament: Str, design: Network, pitch: Pitch) -> Text
   verdict
 }
 
+// The part of the map that a number covers, with its white rim.
+data Disc { center: Spot, radius: F64 }
+
+fn disc_of(badge: Str) -> Disc {
+  transform = reading.attribute(badge, "transform")
+  [x, y, scale] = transform.split('(')
+      .list()[1..]
+      .flat_map(part => reading.numbers(part.cut(')').0))
+    else panic("a number is moved and then scaled")
+  radius = reading.numbers(reading.attribute(badge, "r"))[0] + 0.5
+  Disc { center: Spot { x, y }, radius: scale * radius }
+}
+
+// How much of a straight line is under the disc.
+fn Disc.covered_length(self, from: Spot, to: Spot) -> F64 {
+  (length, near, far) = (between(from, to), between(from, @center), between(to, @center))
+  along = (length * length + near * near - far * far) / (2.0 * length)
+  half_chord = max(0.0, @radius * @radius - near * near + along * along).sqrt()
+  max(0.0, min(length, along + half_chord) - max(0.0, along - half_chord))
+}
+
+fn sides_of(trace: [Spot]) -> List<(Spot, Spot)> {
+  List.filled_by(trace.size, i => (trace[i], trace[(i + 1) % trace.size]))
+}
+
 fn is_on_trace(badge: Str, trace: [Spot]) -> Bool {
-  place = reading.attribute(badge, "transform").trim_prefix("translate(").cut(')').0
-  [x, y] = reading.numbers(place) else panic("not a spot")
-  List.filled_by(trace.size, i => (trace[i], trace[(i + 1) % trace.size])).any(((from, to)) => {
-    between(from, Spot { x, y }) + between(Spot { x, y }, to) < between(from, to) + 0.05
-  })
+  at = disc_of(badge).center
+  sides_of(trace)
+    .any(((from, to)) => between(from, at) + between(at, to) < between(from, to) + 0.05)
+}
+
+// No number on the map touches another, or covers as much as half of any loop.
+pub fn expect_numbers_apart(key: Str) {
+  map = key.cut_text("</svg>").0
+  traces = reading.polygons(map, "contradictions").map(sides_of)
+  discs = map.lines().filter(line => line.contains("<circle")).map(disc_of)
+  for i, disc in discs {
+    expect discs[..i].all(other => between(disc.center, other.center) > disc.radius + other.radius)
+    for sides in traces {
+      covered = sides.sum(((from, to)) => disc.covered_length(from, to))
+      expect covered < sides.sum(((from, to)) => between(from, to)) / 2.0
+    }
+  }
 }
 
 // The built loop is a row of cubes that follows the steps, drawn from far to near, with a dot on

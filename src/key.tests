@@ -84,3 +84,12 @@ test "nothing is hidden on the map of a large design" (
   image = key_of(rosette.generate(Recipe { seed, symmetry, radius: 15 }), pitch)
   audit.expect_traces_apart(image, pitch)
 }
+
+test "two numbers at one sharp corner don't cover each other" {
+  design = rosette.generate(Recipe { seed: 319, symmetry: 3, radius: 5 })
+  audit.expect_numbers_apart(key_of(design, each(4, 3)))
+}
+
+test "the smallest triangle isn't hidden by its own number" {
+  audit.expect_numbers_apart(key_of(drawing.parse("  o\n / \\\no---o"), 3))
+}
