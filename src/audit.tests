@@ -158,6 +158,7 @@ pub fn check_key(key: Str, ornament: Str, design: Network, pitch: Pitch) -> Text
   [map] = figures(parts[0]) else panic("there's one map")
   expect_ornament_beneath(map, ornament)
   expect_traces_apart(map, pitch)
+  expect_numbers_apart(map)
 
   cards = parts[1..]
   paths = reading.paths(map, "contradictions").reversed()

@@ -83,6 +83,7 @@ test "nothing is hidden on the map of a large design" (
   pitch = if is_slender { 4 } else { 3 }
   image = key_of(rosette.generate(Recipe { seed, symmetry, radius: 15 }), pitch)
   audit.expect_traces_apart(image, pitch)
+  audit.expect_numbers_apart(image)
 }
 
 test "two numbers at one sharp corner don't cover each other" {
