@@ -24,6 +24,8 @@
   that of the copy which has the number in the key.
 - In the key, loops of different shapes run side by side where they share a beam. All of the traces
   get thinner if that takes more than three lanes. Copies of one shape share a lane.
+- No number on the key's map covers another, or as much as half of a loop. Numbers are smaller at
+  `--length 3`, and wherever a loop has no room for one.
 - Where three beams cross without joining, the two lower ones follow the top one in the order x, y,
   z, x.
 - A generated motif is in one piece, and may have more symmetry than was asked for. At a small

@@ -75,18 +75,37 @@ fn badge(family: Family, at: Spot, radius: F64) -> Html {
     """
 }
 
-// Numbers the first loop of each family, beside a link that has no number yet if there's one.
-fn badges(tracks: [Track], pitch: Pitch) -> List<Html> {
-  var taken = Set<network.Link>()
-  tracks.map(track => {
-    Track { family, lane } = track
-    steps = counterclockwise(family.members[0].steps)
-    step = steps.first_where(each => not taken.has(each.link())) else steps[0]
-    taken.add(step.link())
+// Where a family's number could go: on its first loop's trace, at the middle of any link.
+fn badge_spots(track: Track, pitch: Pitch) -> List<Spot> {
+  counterclockwise(track.family.members[0].steps).map(step => {
     (from, to) = (Spot.of(step.from.scaled(pitch)), Spot.of(step.to().scaled(pitch)))
     middle = Spot { x: (from.x + to.x) / 2.0, y: (from.y + to.y) / 2.0 }
     left = left_of(step.direction)
-    badge(family, middle.shifted(lane.inset * left.x, lane.inset * left.y), 7.0)
+    middle.shifted(track.lane.inset * left.x, track.lane.inset * left.y)
+  })
+}
+
+// The radius that keeps a badge and its rim less than halfway to any other, up to its full size.
+fn radius_among(others: [Spot], at: Spot, full: F64) -> F64 {
+  nearest = others.map(other => at.distance_to(other)).min() else return full
+  min(full, 0.45 * nearest)
+}
+
+// Numbers the first loop of each family. A badge shrinks only if a loop has no room for its own.
+fn badges(tracks: [Track], pitch: Pitch) -> List<Html> {
+  // On the stoutest beams, the usual size would hide the smallest triangle's trace.
+  full = if pitch == 3 { 4.5 } else { 7.0 }
+  var placed = List<Spot>()
+  for track in tracks {
+    spots = badge_spots(track, pitch)
+    roomiest = spots.first_where(at => radius_among(placed, at, full) == full)
+      else spots.max_by(at => radius_among(placed, at, full))
+      else panic("a loop has steps")
+    placed.push(roomiest)
+  }
+
+  List.filled_by(tracks.size, i => {
+    badge(tracks[i].family, placed[i], radius_among(placed[..i] + placed[i + 1..], placed[i], full))
   })
 }
 

@@ -94,3 +94,10 @@ test "two numbers at one sharp corner don't cover each other" {
 test "the smallest triangle isn't hidden by its own number" {
   audit.expect_numbers_apart(key_of(drawing.parse("  o\n / \\\no---o"), 3))
 }
+
+test "numbers shrink if there are more of them than there's room for" {
+  family = report.families(verdict.judge(drawing.parse(samples.triangle)))[0]
+  crowd: Html = "{badges(tracks_of(List.filled(7, family)), each(3, 4))}"
+  expect crowd.xml().count("<circle") == 7 and not crowd.xml().contains("scale(0)")
+  audit.expect_numbers_apart(crowd.xml())
+}

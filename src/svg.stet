@@ -15,6 +15,8 @@ pub fn Spot.of(point: Point) -> Spot {
 
 pub fn Spot.shifted(self, right: F64, down: F64) -> Spot { Spot { x: @x + right, y: @y + down } }
 
+pub fn Spot.distance_to(self, other: Spot) -> F64 { (@x - other.x).hypot(@y - other.y) }
+
 pub data Bounds { left: F64, top: F64, width: F64, height: F64 }
 
 pub fn Bounds.around(spots: [Spot], margin: F64) -> Bounds {
