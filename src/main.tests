@@ -197,6 +197,21 @@ test "a generated motif can be saved as a drawing, and drawn again" with scenari
   })
 }
 
+test "the drawing can be saved in an output folder that isn't there yet" with scenarios {
+  with_tool(() => {
+    expect run_command("generate --drawing art/motif.txt -o art").exit_code == 0
+    expect saved("art/motif.txt")
+      == drawing.write(rosette.generate(Recipe { seed: 1, symmetry: 3, radius: 5 }))
+  })
+}
+
+test "a run that can't make its folder leaves an older drawing alone" with scenarios {
+  with_tool(() => {
+    expect run_command("generate --drawing star.txt -o window.txt").exit_code == 2
+    expect saved("star.txt") == samples.star
+  })
+}
+
 test "two runs into one folder act as if one came after the other" with scenarios {
   with_tool(() => check_concurrent("draw triangle.txt -o a", "draw window.txt -o a"))
 }

@@ -43,6 +43,10 @@ expect_text long/ornament.svg 'width="501040"'
 expect_exit 0 "$PROGRAM" draw triangle.txt --down 2 --gap 1000 -o tall
 expect_text out 'Impossible: found'
 
+# The program's limits allow a drawing in a folder that isn't there when it starts.
+expect_exit 0 "$PROGRAM" generate --drawing new/motif.txt -o new
+expect_text new/motif.txt 'o---'
+
 expect_exit 2 "$PROGRAM" draw missing -o art
 expect_text err 'no such file or folder'
 
