@@ -126,6 +126,9 @@ fn run(options: Options) {
     }
   }
 
+  // No file is saved until the output folder is there.
+  claim before io.save(_, _) { io.make_folders(options.out.path()) returned _ }
+
   layout = Layout { across: options.across, down: options.down, gap: options.gap }
   motif = motif_for(options.command)
   design = border.repeat(motif, layout)
