@@ -70,17 +70,13 @@ fn motif_for(command: Command) -> Network {
 
   match command {
     :draw(file) => drawing.parse(io.reader_or_stdin(file.path()).read_all().utf8_lossy())
-    :generate(Generate { seed, symmetry, radius, drawing: save_as }) => {
-      motif = rosette.generate(Recipe { seed, symmetry, radius })
-      if save_as is some(file) { io.save(file.path(), drawing.write(motif)) }
-      motif
-    }
+    :generate(Generate { seed, symmetry, radius, .. }) =>
+      rosette.generate(Recipe { seed, symmetry, radius })
   }
 }
 
 // The old key goes first, so that a run which is cut short can't leave it beside a new ornament.
 fn save_pair(folder: Path, ornament_svg: Str, key_svg: Str) {
-  io.make_folders(folder)
   _lock = io.lock("{folder}/")
   io.remove("{folder}/key.svg")
   io.save("{folder}/ornament.svg", ornament_svg)
@@ -129,8 +125,13 @@ fn run(options: Options) {
   // No file is saved until the output folder is there.
   claim before io.save(_, _) { io.make_folders(options.out.path()) returned _ }
 
-  layout = Layout { across: options.across, down: options.down, gap: options.gap }
   motif = motif_for(options.command)
+  io.make_folders(options.out.path())
+  if options.command is :generate(wanted) and wanted.drawing is some(file) {
+    io.save(file.path(), drawing.write(motif))
+  }
+
+  layout = Layout { across: options.across, down: options.down, gap: options.gap }
   design = border.repeat(motif, layout)
 
   // The border keeps the motif's loops, so the verdict has one to find.
