@@ -5,7 +5,22 @@
   together. The program has both, and calls the first an *overpass* and the second a *bridge*.
 - **Can an overpass alone make a design impossible?** A weave of straight beams can look impossible
   with no bad loop in it. The spec allows that word only for a loop, so such a design is reported
-  as "not impossible", which says no more than that every loop closes.
+  as "not impossible", which says no more than that every loop closes. This one has no loop, and
+  can't be built as drawn, since the beam that passes beneath is a step nearer on each axis:
+
+            o
+           / \
+      o-------o
+         /
+        o
+
+- **Should the key mark every plain impossible triangle?** It marks enough loops to decide the
+  verdict, and about half of the generated motifs of radius 5 have a triangle that's left out.
+  `generate --seed 5 --symmetry 2` leaves out one of 6 steps, and marks a loop of 19. Marking them
+  all would make a busier key.
+- **Should a drawing be kept safe from being replaced?** Running `generate --drawing FILE` again
+  replaces FILE, with any edits made by hand. And a drawing that's named key.svg or ornament.svg in
+  the output folder is replaced by that picture. The program could refuse in both cases.
 
 ## Rules that must always hold
 1. My design is called impossible only if the key shows a loop, made of beams in my picture, that
@@ -19,7 +34,7 @@
 ## Other rules
 - A design has far too many loops to list. The key tries the loop around each opening, and a set of
   short loops from which all others can be combined. It marks those that don't close, and every copy
-  of them. A longer loop that isn't marked may be impossible too.
+  of them. A loop that isn't marked may be impossible too, even if it's shorter than one that is.
 - Loops are listed as one shape if one can be moved and turned onto the other. The printed sum is
   that of the copy which has the number in the key.
 - In the key, loops of different shapes run side by side where they share a beam. All of the traces
