@@ -212,6 +212,48 @@ test "a run that can't make its folder leaves an older drawing alone" with scena
   })
 }
 
+const my_edit = "# My own edit.\n  o\n / \\\no---o\n"
+
+test "repeating a command doesn't destroy the edits to its drawing" with scenarios {
+  with_tool(() => {
+    generate = "generate --seed 2 --radius 2 --drawing motif.txt -o art"
+    write_file("motif.txt", my_edit)
+    expect run_command(generate) == CommandResult {
+      exit_code: 2,
+      stderr: "beams: \"motif.txt\" holds something other than this drawing. Delete it, or pick another name.\n",
+    }
+
+    expect run_command("draw motif.txt -o art") == CommandResult {
+      stdout: """
+        Impossible: found 1 loop that can't close in space.
+        Loop 1, in 1 place: +1x +1y +1z = (1, 1, 1)
+
+        """,
+    }
+
+    write_file(
+      "motif.txt",
+      """
+              o
+             / \\
+            /   \\
+           /     \\
+          /       \\
+         /         \\
+        o-----------o
+
+        """,
+    )
+    expect run_command(generate) == CommandResult {
+      stdout: """
+        Impossible: found 1 loop that can't close in space.
+        Loop 1, in 1 place: +3x +3y +3z = (3, 3, 3)
+
+        """,
+    }
+  })
+}
+
 test "two runs into one folder act as if one came after the other" with scenarios {
   with_tool(() => check_concurrent("draw triangle.txt -o a", "draw window.txt -o a"))
 }
