@@ -122,6 +122,11 @@ fn run(options: Options) {
     }
   }
 
+  // Nothing but the two pictures is saved in a way that could replace a file.
+  claim never uses files except [
+    files.read, io.make_folders, io.lock, io.save_new, io.remove_folder_if_empty, save_pair,
+  ]
+
   // No file is saved until the output folder is there.
   claim before io.save(_, _) { io.make_folders(options.out.path()) returned _ }
 

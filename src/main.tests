@@ -1,5 +1,10 @@
 // These tests run the real main on a simulated machine.
-import server/scenarios { CommandResult, check_concurrent, read_file, run_command, write_file }
+import file_details
+import server/scenarios {
+  CommandResult, check_concurrent, main_host, read_file, run_command, write_file,
+}
+import sim
+import tasks
 import ./audit
 import ./reading
 import ./samples { SmallGap, SmallPitch, SmallRadius }
@@ -252,6 +257,125 @@ test "repeating a command doesn't destroy the edits to its drawing" with scenari
         """,
     }
   })
+}
+
+data DiskContents { files: Map<Text, List<u8>>, folders: Map<Text, Bool> }
+
+fn disk_contents() -> DiskContents {
+  main_host().edit_disk(disk => DiskContents { files: disk.files, folders: disk.folders })
+}
+
+// The run names the file and says what to do, and leaves every file and folder as it was.
+fn expect_refusal(command: Str, file: Str, advice: Str) {
+  before = disk_contents()
+  outcome = run_command(command)
+  expect outcome.exit_code == 2 and outcome.stdout == ""
+  expect outcome.stderr.contains(file) and outcome.stderr.contains(advice)
+  expect disk_contents() == before
+}
+
+fn small_drawing(seed: Int) -> Text {
+  drawing.write(rosette.generate(Recipe { seed, symmetry: 3, radius: 3 }))
+}
+
+// Each puts some bytes in place of a stretch of a file, which may be empty or all of it.
+data Edit { start: u8, removed: u16, added: List<u8> }
+
+test "a drawing's file is accepted just if it holds what would be saved" (
+  seed: Int,
+  edits: List<Edit>,
+) with scenarios {
+  with_tool(() => {
+    original = small_drawing(seed)
+    var held = copy original.bytes
+    for Edit { start, removed, added } in edits {
+      at = min(Int(start), held.size)
+      held = concat([held[..at], added, held[min(at + removed, held.size)..]])
+    }
+
+    expect run_command("draw triangle.txt -o earlier").exit_code == 0
+    write_file("motif.txt", held)
+    for folder in ["earlier", "new", "new/and/deep"] {
+      command = "generate --seed {seed} --radius 3 --drawing motif.txt -o {folder}"
+      if held == original.bytes {
+        expect run_command(command).exit_code == 0 and saved("motif.txt") == original
+      } else {
+        expect_refusal(command, "motif.txt", "Delete it")
+      }
+    }
+  })
+}
+
+test "the least change to a drawing keeps it, however its path is spelled" with scenarios {
+  with_tool(() => {
+    original = small_drawing(1)
+    write_file(
+      "motif.txt",
+      each(
+        "",
+        "{original}# mine\n",
+        original.trim_end(),
+        original.replace("\n", "\r\n"),
+        original.replace(" ", "."),
+      ),
+    )
+    main_host().run_function(() => file_details.make_symlink("motif.txt", "link.txt"))
+    for path in ["motif.txt", "link.txt", "art/../motif.txt"] {
+      expect_refusal("generate --radius 3 --drawing {path} -o art", path, "Delete it")
+    }
+  })
+}
+
+test "a folder, a device and a link to nothing are refused too" with scenarios {
+  with_tool(() => {
+    write_file("motifs/first.txt", my_edit)
+    main_host().run_function(() => file_details.make_symlink("motif.txt", "link.txt"))
+    for path in ["motifs", "/dev/null", "link.txt"] {
+      expect_refusal("generate --drawing {path} -o art", path, "pick another name")
+    }
+  })
+}
+
+test "a file that an editor saves during a run isn't replaced" with scenarios {
+  with_tool(() => {
+    command = "generate --radius 3 --drawing motif.txt -o art"
+    operation = each(1..=100)
+    (outcome, came_first) = sim.pause_at_file_operation(
+      operation,
+      1m,
+      () => run_command(command),
+      _ => {
+        is_first = read_file("motif.txt") is none
+        write_file("motif.txt", my_edit)
+        is_first
+      },
+    )
+
+    if operation == 100 { expect came_first is none }  // So no operation was left out.
+    expect saved("motif.txt") == if came_first is none { small_drawing(1) } else { my_edit }
+    expect outcome.exit_code == if came_first == true { 2 } else { 0 }
+    expect disk_contents().folders.has("art") == (outcome.exit_code == 0)
+  })
+}
+
+test "two runs that name one drawing act as if one came after the other" with scenarios {
+  with_tool(
+    () => check_concurrent(
+      "generate --seed 1 --radius 3 --drawing motif.txt -o a",
+      "generate --seed {each(1, 2)} --radius 3 --drawing motif.txt -o {each("a", "b")}",
+    )
+  )
+}
+
+test "a run that's refused never spoils another that shares its new folder" with scenarios {
+  with_tool(() => simulate(only: [], () => {
+    codes = tasks.map([1, 2], seed => {
+      run_command("generate --seed {seed} --radius 3 --drawing motif.txt -o art").exit_code
+    })
+
+    expect codes.sorted() == [0, 2] and read_file("art/key.svg") is not none
+    expect saved("motif.txt") == small_drawing(if codes[0] == 0 { 1 } else { 2 })
+  }))
 }
 
 test "two runs into one folder act as if one came after the other" with scenarios {
