@@ -30,6 +30,8 @@
 4. Every corner looks as real square beams would look, if they were joined that way.
 5. A generated design always has an impossible loop, and the symmetry that I asked for.
 6. The same drawing, or the same seed, with the same options gives the same files.
+7. Saving a drawing never replaces a file that holds something else, and a run that's refused for a
+   drawing's file leaves my folders as they were.
 
 ## Other rules
 - A design has far too many loops to list. The key tries the loop around each opening, and a set of
@@ -55,3 +57,5 @@
 - Sizes and counts on the command line stop at a million, which keeps coordinates from overflowing.
   Memory may run out sooner.
 - A run that's cut short may leave an ornament with no key, but never with another design's key.
+- `--drawing` also refuses a folder, a device such as /dev/stdout, and a link that leads to no file.
+- Runs into one folder take turns.

@@ -75,9 +75,48 @@ fn motif_for(command: Command) -> Network {
   }
 }
 
+// Why a run won't use the file that was named for a drawing.
+type Refusal = taken(file: Text)
+
+Refusal is Shown {
+  fn text(self) -> LogLine {
+    match self {
+      :taken(file) =>
+        "{file} holds something other than this drawing. Delete it, or pick another name."
+    }
+  }
+}
+
+// A run keeps the lock until it ends, so that one which is refused can't remove the folder from it.
+fn open_folder(folder: Path) -> io.Lock {
+  io.make_folders(folder)
+  io.lock("{folder}/")
+}
+
+fn holds(path: Path, text: Str) -> Bool {
+  found = io.stat(path) else return false
+  found.kind is :file and found.size == text.size and io.read(path) == text.bytes
+}
+
+// The folder comes before the drawing, which may be inside it.
+fn open_folder_with_drawing(folder: Path, file: cli.File, text: Str) -> io.Lock {
+  if io.exists(file.path()) and not holds(file.path(), text) { fail Refusal.taken(file.text()) }
+
+  is_new = not io.exists(folder)
+  lock = open_folder(folder)
+  io.save_new(file.path(), text) catch io.Error { reason: :exists, .. } {
+    // It may have been saved since we looked, or have a path such as FOLDER/../motif.txt.
+    if not holds(file.path(), text) {
+      if is_new { _ = io.remove_folder_if_empty(folder) }
+      fail Refusal.taken(file.text())
+    }
+  }
+
+  lock
+}
+
 // The old key goes first, so that a run which is cut short can't leave it beside a new ornament.
 fn save_pair(folder: Path, ornament_svg: Str, key_svg: Str) {
-  _lock = io.lock("{folder}/")
   io.remove("{folder}/key.svg")
   io.save("{folder}/ornament.svg", ornament_svg)
   io.save("{folder}/key.svg", key_svg)
@@ -124,16 +163,23 @@ fn run(options: Options) {
 
   // Nothing but the two pictures is saved in a way that could replace a file.
   claim never uses files except [
-    files.read, io.make_folders, io.lock, io.save_new, io.remove_folder_if_empty, save_pair,
+    files.read,
+    io.make_folders,
+    io.lock,
+    io.save_new,
+    io.remove_folder_if_empty,
+    save_pair,
   ]
 
   // No file is saved until the output folder is there.
   claim before io.save(_, _) { io.make_folders(options.out.path()) returned _ }
+  claim before io.save_new(_, _) { io.make_folders(options.out.path()) returned _ }
 
   motif = motif_for(options.command)
-  io.make_folders(options.out.path())
-  if options.command is :generate(wanted) and wanted.drawing is some(file) {
-    io.save(file.path(), drawing.write(motif))
+  _lock = if options.command is :generate(wanted) and wanted.drawing is some(file) {
+    open_folder_with_drawing(options.out.path(), file, drawing.write(motif))
+  } else {
+    open_folder(options.out.path())
   }
 
   layout = Layout { across: options.across, down: options.down, gap: options.gap }
@@ -154,6 +200,7 @@ fn main() -> u8 {
   run(options) catch e {
     return match e {
       DrawingError(mistake) => io.report(1, "beams: {mistake}")
+      Refusal(refusal) => io.report(2, "beams: {refusal}")
       io.Error(failure) => io.report(2, "beams: {failure}")
     }
   }

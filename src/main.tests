@@ -210,8 +210,10 @@ test "the drawing can be saved in an output folder that isn't there yet" with sc
   })
 }
 
-test "a run that can't make its folder leaves an older drawing alone" with scenarios {
+test "a run that can't make its folder saves no drawing, and spoils none" with scenarios {
   with_tool(() => {
+    expect run_command("generate --drawing motif.txt -o window.txt").exit_code == 2
+    expect read_file("motif.txt") is none
     expect run_command("generate --drawing star.txt -o window.txt").exit_code == 2
     expect saved("star.txt") == samples.star
   })

@@ -47,6 +47,17 @@ expect_text out 'Impossible: found'
 expect_exit 0 "$PROGRAM" generate --drawing new/motif.txt -o new
 expect_text new/motif.txt 'o---'
 
+# A real disk keeps an edited drawing too, and a named pipe is refused without waiting on it.
+expect_exit 0 "$PROGRAM" generate --drawing new/motif.txt -o new
+echo '# mine' >> new/motif.txt
+mkfifo pipe
+for file in new/motif.txt unmade/../new/motif.txt pipe; do
+  expect_exit 2 "$PROGRAM" generate --drawing "$file" -o unmade
+  expect_text err 'pick another name'
+  test ! -e unmade
+done
+expect_text new/motif.txt '# mine'
+
 expect_exit 2 "$PROGRAM" draw missing -o art
 expect_text err 'no such file or folder'
 
