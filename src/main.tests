@@ -380,6 +380,18 @@ test "a run that's refused never spoils another that shares its new folder" with
   }))
 }
 
+test "a picture doesn't replace a drawing that has its name" with scenarios {
+  with_tool(() => {
+    expect run_command("generate --drawing art/key.svg -o art") == CommandResult {
+      exit_code: 2,
+      stderr: "beams: \"art/key.svg\" is named like one of the pictures. Give the drawing another name.\n",
+    }
+
+    write_file("art/ornament.svg", my_edit)
+    expect_refusal("draw art/ornament.svg -o art", "ornament.svg", "another name")
+  })
+}
+
 test "two runs into one folder act as if one came after the other" with scenarios {
   with_tool(() => check_concurrent("draw triangle.txt -o a", "draw window.txt -o a"))
 }
