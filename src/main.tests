@@ -392,6 +392,35 @@ test "a picture doesn't replace a drawing that has its name" with scenarios {
   })
 }
 
+test "no drawing may have the name of any file that a run writes, in any folder" with scenarios {
+  with_tool(() => {
+    expect run_command("draw triangle.txt -o art").exit_code == 0
+    written = disk_contents().files.keys().filter(path => path.starts_with("art/"))
+    expect written.size >= 2
+    folder = each("", "art/", "new/", "else/where/", "/tmp/")
+    contents = each<Text?>(none, small_drawing(1), "not a drawing")
+    for path in written {
+      file = "{folder}{path.trim_prefix("art/")}"
+      if contents is some(text) { write_file(file, text) }
+      for command in ["draw {file}", "generate --radius 3 --drawing {file}"] {
+        for out in ["art", "new"] {
+          expect_refusal("{command} -o {out}", file, "Give the drawing")
+        }
+      }
+    }
+  })
+}
+
+test "a drawing may have any other name, and outlasts the run" with scenarios {
+  with_tool(() => {
+    write_file("key.svg/other.txt", "")
+    file = each("art/my-key.svg", "art/key.svg.txt", "art/ornament", "Key.svg", "key.svg/motif.txt")
+    for command in ["generate --radius 3 --drawing {file}", "draw {file}"] {
+      expect run_command("{command} -o art").exit_code == 0 and saved(file) == small_drawing(1)
+    }
+  })
+}
+
 test "two runs into one folder act as if one came after the other" with scenarios {
   with_tool(() => check_concurrent("draw triangle.txt -o a", "draw window.txt -o a"))
 }
