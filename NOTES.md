@@ -18,9 +18,6 @@
   verdict, and about half of the generated motifs of radius 5 have a triangle that's left out.
   `generate --seed 5 --symmetry 2` leaves out one of 6 steps, and marks a loop of 19. Marking them
   all would make a busier key.
-- **Should a drawing be kept safe from being replaced?** Running `generate --drawing FILE` again
-  replaces FILE, with any edits made by hand. And a drawing that's named key.svg or ornament.svg in
-  the output folder is replaced by that picture. The program could refuse in both cases.
 
 ## Rules that must always hold
 1. My design is called impossible only if the key shows a loop, made of beams in my picture, that

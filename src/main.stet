@@ -76,15 +76,30 @@ fn motif_for(command: Command) -> Network {
 }
 
 // Why a run won't use the file that was named for a drawing.
-type Refusal = taken(file: Text)
+type Refusal = taken(file: Text) | named_like_picture(file: Text)
 
 Refusal is Shown {
   fn text(self) -> LogLine {
     match self {
       :taken(file) =>
         "{file} holds something other than this drawing. Delete it, or pick another name."
+      :named_like_picture(file) =>
+        "{file} is named like one of the pictures. Give the drawing another name."
     }
   }
+}
+
+// The file that the drawing is read from or saved in, if there's one.
+fn Command.drawing_file(self) -> cli.File? {
+  match self {
+    :draw(source) => source.file()
+    :generate(wanted) => wanted.drawing
+  }
+}
+
+fn is_named_like_picture(path: Path) -> Bool {
+  path.name() is some(name)
+    and (name.bytes == "key.svg".bytes or name.bytes == "ornament.svg".bytes)
 }
 
 // A run keeps the lock until it ends, so that one which is refused can't remove the folder from it.
@@ -174,6 +189,10 @@ fn run(options: Options) {
   // No file is saved until the output folder is there.
   claim before io.save(_, _) { io.make_folders(options.out.path()) returned _ }
   claim before io.save_new(_, _) { io.make_folders(options.out.path()) returned _ }
+
+  if options.command.drawing_file() is some(file) and is_named_like_picture(file.path()) {
+    fail Refusal.named_like_picture(file.text())
+  }
 
   motif = motif_for(options.command)
   _lock = if options.command is :generate(wanted) and wanted.drawing is some(file) {
