@@ -193,6 +193,66 @@ test "the verdict is printed, and a drawing that could be built is still drawn" 
   })
 }
 
+const nested_triangles = """
+      o
+     / \\
+    o---o
+   /     \\
+  o-------o
+  """
+
+test "a triangle is marked though another beam lies inside it" with scenarios {
+  with_tool(() => {
+    expect run_command("draw - -o art", input: nested_triangles) == CommandResult {
+      stdout: """
+        Impossible: found 3 loops that can't close in space.
+        Loop 1, in 1 place: +1x +1y +1z = (1, 1, 1)
+        Loop 2, in 1 place: +2x +1y -1x +1z = (1, 1, 1)
+        Loop 3, in 1 place: +2x +2y +2z = (2, 2, 2)
+
+        """,
+    }
+  })
+}
+
+test "a border's triangles of one size share a line of the verdict" with scenarios {
+  with_tool(() => {
+    expect run_command("draw - --across 3 --gap 0 -o art", input: nested_triangles)
+      == CommandResult {
+        stdout: """
+          Impossible: found 9 loops that can't close in space.
+          Loop 1, in 3 places: +1x +1y +1z = (1, 1, 1)
+          Loop 2, in 3 places: +2x +1y -1x +1z = (1, 1, 1)
+          Loop 3, in 3 places: +2x +2y +2z = (2, 2, 2)
+
+          """,
+      }
+  })
+}
+
+test "a triangle's side may run through an overpass, which is no corner" with scenarios {
+  with_tool(() => {
+    crossed = """
+              o
+             / \\
+            o---o
+           /     \\
+      o---/-----------o
+         /         \\
+        o-----------o
+      """
+    expect run_command("draw - -o art", input: crossed) == CommandResult {
+      stdout: """
+        Impossible: found 3 loops that can't close in space.
+        Loop 1, in 1 place: +1x +1y +1z = (1, 1, 1)
+        Loop 2, in 1 place: +3x +2y -1x +2z = (2, 2, 2)
+        Loop 3, in 1 place: +3x +3y +3z = (3, 3, 3)
+
+        """,
+    }
+  })
+}
+
 test "a generated motif can be saved as a drawing, and drawn again" with scenarios {
   with_tool(() => {
     expect run_command("generate --seed 2 --radius 3 --drawing motif.txt -o a").exit_code == 0
