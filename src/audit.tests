@@ -45,17 +45,22 @@ fn line_numbers(spot: Spot, row_height: F64) -> [F64; 3] {
   [v, u, u - v]
 }
 
-// Follows a loop along the design's beams. It may not turn at an overpass.
-fn follow(design: Network, corners: [Point]) -> List<Step> {
+fn steps_around(corners: [Point]) -> List<Step> {
   var steps = List<Step>()
   for i, corner in corners {
-    expect not design.overpasses.has(corner)
     (direction, length) = reading.line_between(corner, corners[(i + 1) % corners.size])
     for done in 0..length {
       steps.push(Step { from: corner.moved(direction, done), direction })
     }
   }
 
+  steps
+}
+
+// Follows a loop along the design's beams. It may not turn at an overpass.
+fn follow(design: Network, corners: [Point]) -> List<Step> {
+  expect not corners.any(corner => design.overpasses.has(corner))
+  steps = steps_around(corners)
   expect steps.all(step => design.has(step))
   steps
 }
@@ -151,6 +156,40 @@ fn check_card(
   sum
 }
 
+// Every triangle has one level side. So this tries each pair of joints in a row, with a third
+// corner above them and with one below.
+fn triangles_of(design: Network) -> List<Set<Link>> {
+  joints = design.points().keys().filter(at => not design.overpasses.has(at))
+  var found = List<Set<Link>>()
+  for row in joints.group_by(at => at.v).values() {
+    for left in row {
+      for right in row.filter(at => at.u > left.u) {
+        for way in [Direction.north_east, Direction.south_east] {
+          apex = left.moved(way, right.u - left.u)
+          if design.overpasses.has(apex) { continue }
+          steps = steps_around([left, right, apex])
+          if steps.all(step => design.has(step)) { found.push(links_of(steps)) }
+        }
+      }
+    }
+  }
+
+  found
+}
+
+// A loop on the map, and which of the map's paths traces it.
+data Traced { links: Set<Link>, path: Int }
+
+// Every triangle is traced once, and all that have one size are traced by one path.
+fn expect_triangles_traced(design: Network, traced: [Traced]) {
+  var path_by_size = Map<Int, Int>()
+  for triangle in triangles_of(design) {
+    paths = traced.filter(found => found.links == triangle).map(found => found.path)
+    expect paths.size == 1
+    expect path_by_size.get_or_insert(triangle.size, paths[0]) == paths[0]
+  }
+}
+
 // Returns the verdict that the key gives, in the words that the command prints.
 pub fn check_key(key: Str, ornament: Str, design: Network, pitch: Pitch) -> Text {
   expect reading.shows(ornament, design, pitch)
@@ -165,14 +204,15 @@ pub fn check_key(key: Str, ornament: Str, design: Network, pitch: Pitch) -> Text
   badges = map.lines().filter(line => line.contains("<circle"))
   expect cards.size == paths.size and badges.size == paths.size
 
-  var verdict = labels(parts[0])[0].replace("&#39;", "'"), traced = List<Set<Link>>()
+  var verdict = labels(parts[0])[0].replace("&#39;", "'"), traced = List<Traced>()
   for i, path in paths {
     traces = reading.polygons(path, "contradictions")
     loops = traces.map(trace => follow(design, corners_of(trace, pitch)))
     for steps in loops {
       expect end_of(steps.map(step => step.direction)) != Position {}
-      expect not traced.has(links_of(steps))
-      traced.push(links_of(steps))
+      links = links_of(steps)
+      expect not traced.any(other => other.links == links)
+      traced.push(Traced { links, path: i })
     }
 
     // The card is about the copy that has its number.
@@ -184,6 +224,7 @@ pub fn check_key(key: Str, ornament: Str, design: Network, pitch: Pitch) -> Text
     verdict.add("\nLoop {title}: {sum}")
   }
 
+  expect_triangles_traced(design, traced)
   expect verdict.starts_with(
     if traced.is_empty() { "Not impossible" } else { "Impossible: found {traced.size} loop" }
   )
