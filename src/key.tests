@@ -2,6 +2,7 @@ import ./audit
 import ./border { Layout }
 import ./drawing
 import ./grid { Point, Position }
+import ./network { Link }
 import ./reading
 import ./rosette { Recipe, Symmetry }
 import ./samples
@@ -68,6 +69,24 @@ test "the map and the cards agree with the ornament" (seed: Int, pitch: samples.
 test "so they do for a frame, whose bridges make loops of their own" {
   motif = drawing.parse(each(samples.triangle, samples.window, samples.star, "o---o"))
   expect_sound_key(border.repeat(motif, Layout { across: 3, down: 3, gap: each(0, 1, 4) }), 3)
+}
+
+test "a full lattice has every triangle traced, in both directions and at each size" {
+  var lattice = Network {}
+  for u in 0..8 {
+    for v in 0..=u {
+      corner = Point { u, v }
+      lattice.links.extend([
+        Link { from: corner, axis: :x },
+        Link { from: corner.moved(:east), axis: :y },
+        Link { from: corner.moved(:north_east), axis: :z },
+      ])
+    }
+  }
+
+  // A triangle of side n, ruled into cells, holds n(n + 2)(2n + 1) / 8 triangles.
+  expect report.headline(verdict.judge(lattice)).starts_with("Impossible: found 170 loops")
+  expect_sound_key(lattice, each(3, 4))
 }
 
 test "a large triangle isn't hidden by the shorter loops that share all of its beams" {

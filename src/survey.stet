@@ -135,6 +135,33 @@ fn follow(network: Network, start: Point, route: [Direction]) -> List<Step>? {
   steps
 }
 
+// One triangle of each size that the network has. The others are copies of these, whichever way
+// they point.
+pub fn triangles(network: Network) -> List<List<Step>> {
+  var by_size = Map<Int, List<Step>>()
+  for left in network.points() {
+    if network.overpasses.has(left) { continue }
+
+    // Two sides grow from the left corner, and the third has to lead from the level one's end.
+    for (slope, across) in [
+      (Direction.north_east, Direction.north_west),
+      (:south_east, :south_west),
+    ] {
+      var size = 0
+      while network.has(Step { from: left.moved(:east, size), direction: :east })
+          and network.has(Step { from: left.moved(slope, size), direction: slope }) {
+        size += 1
+        turn = Step { from: left.moved(:east, size), direction: across }
+        if by_size.has(size) or not network.has(turn) { continue }
+        route = [:east, across, slope.opposite()].flat_map(side => List.filled(size, side))
+        if follow(network, left, route) is some(steps) { by_size[size] = steps }
+      }
+    }
+  }
+
+  by_size.values()
+}
+
 // Every loop of the network that has the shape of one of these, once each. Without the copies, the
 // key would mark a triangle and leave out its twin, as if that one were sound.
 pub fn with_copies(network: Network, loops: [List<Step>]) -> List<List<Step>> {

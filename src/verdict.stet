@@ -74,7 +74,7 @@ pub fn judge(network: Network) -> Verdict {
   }
 
   explored = survey.explore(network)
-  loops = survey.openings(network) + explored.loops
+  loops = survey.openings(network) + explored.loops + survey.triangles(network)
   suspects = loops.filter(steps => movement(steps, :x) != 0)
   var contradictions = List<Contradiction>()
   for candidate in survey.with_copies(network, suspects) {

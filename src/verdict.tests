@@ -1,4 +1,5 @@
 import ./drawing
+import ./grid { Sixths }
 import ./samples
 
 fn gaps(text: Str) -> List<Int> {
@@ -94,4 +95,36 @@ test "a triangle's twin is found too, whichever link is explored first" {
   first = each(0..twins.size)
   design = Network { links: Set.of(twins[first..] + twins[..first]) }
   expect judge(design).contradictions.map(found => found.gap) == [2, 2]
+}
+
+// Three beams that cross in pairs around a triangle of two steps, and run on past its corners.
+fn crossed_beams(sixths: Sixths) -> Network {
+  crossed = drawing.parse("""
+            o   o
+             \\ /
+              o
+             / \\
+            /   \\
+           /     \\
+      o---o-------o---o
+         /         \\
+        o           o
+    """)
+  Network { links: Set.of(crossed.links.keys().map(link => link.turned(sixths))) }
+}
+
+test "a crossing whose beams don't join is no corner, whichever way the triangle points" {
+  var design = crossed_beams(each(0, 1))
+  expect judge(design).contradictions.map(found => found.gap) == [2]
+  corner = design.points().keys().filter(at => design.is_crossing(at))[each(0..3)]
+  design.overpasses[corner] = design.arms(corner)[each(0, 1)].axis
+  expect not judge(design).is_impossible()
+}
+
+test "the triangles crowd out no other loop that the survey finds" (seed: Int) {
+  design = samples.scribble(seed)
+  marked = judge(design).contradictions.map(found => Set.of(found.steps.map(step => step.link())))
+  for steps in survey.openings(design) + survey.explore(design).loops {
+    expect marked.has(Set.of(steps.map(step => step.link()))) == (movement(steps, :x) != 0)
+  }
 }

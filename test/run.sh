@@ -34,6 +34,20 @@ cmp first/key.svg second/key.svg
 expect_exit 0 "$PROGRAM" generate --radius 100 -o wide
 expect_text out 'Impossible: found'
 
+# A triangle of side 40 that's ruled into cells holds 40 * 42 * 81 / 8 triangles, in 40 sizes.
+awk 'BEGIN {
+  for (row = 0; row <= 40; row++) {
+    margin = sprintf("%" (81 - 2 * row) "s", "")
+    if (row > 0) print margin " " slopes
+    print margin beams "o"
+    beams = beams "o---"
+    slopes = slopes "/ \\ "
+  }
+}' > lattice.txt
+expect_exit 0 "$PROGRAM" draw lattice.txt -o lattice
+expect_text out 'Impossible: found 17,010 loops'
+expect_text out 'Loop 40, in 1 place: +40x +40y +40z = (40, 40, 40)'
+
 # Large values arrive whole. Two triangles and the gap are 1,002 steps of 500 pixels, and the ends
 # of the beams and the margins add 40.
 expect_exit 0 "$PROGRAM" draw triangle.txt --across 2 --gap 1000 --length 50 -o long
