@@ -1,23 +1,7 @@
 # Notes
 
 ## Open questions about the spec
-- **What is a "bridge"?** It could be a beam that passes over another, or one that ties two motifs
-  together. The program has both, and calls the first an *overpass* and the second a *bridge*.
-- **Can an overpass alone make a design impossible?** A weave of straight beams can look impossible
-  with no bad loop in it. The spec allows that word only for a loop, so such a design is reported
-  as "not impossible", which says no more than that every loop closes. This one has no loop, and
-  can't be built as drawn, since the beam that passes beneath is a step nearer on each axis:
-
-            o
-           / \
-      o-------o
-         /
-        o
-
-- **Should the key mark every plain impossible triangle?** It marks enough loops to decide the
-  verdict, and about half of the generated motifs of radius 5 have a triangle that's left out.
-  `generate --seed 5 --symmetry 2` leaves out one of 6 steps, and marks a loop of 19. Marking them
-  all would make a busier key.
+None.
 
 ## Rules that must always hold
 1. My design is called impossible only if the key shows a loop, made of beams in my picture, that
@@ -29,11 +13,17 @@
 6. The same drawing, or the same seed, with the same options gives the same files.
 7. Saving a drawing never replaces a file that holds something else, and a run that's refused for a
    drawing's file leaves my folders as they were.
+8. Every triangle of joined beams in my design is traced on the key, and counted once.
 
 ## Other rules
-- A design has far too many loops to list. The key tries the loop around each opening, and a set of
-  short loops from which all others can be combined. It marks those that don't close, and every copy
-  of them. A loop that isn't marked may be impossible too, even if it's shorter than one that is.
+- The spec's "bridge" has two kinds: an *overpass* is a beam that passes over another, and a *bridge*
+  ties two motifs together.
+- An overpass alone never makes a design impossible, so a weave with no bad loop is "Not
+  impossible".
+- A design has far too many loops to list. Besides the triangles, the key tries the loop around each
+  opening, and a set of short loops from which all others can be combined. It marks those that don't
+  close, and every copy of them. A loop of another shape that isn't marked may be impossible too,
+  even if it's shorter than one that is.
 - Loops are listed as one shape if one can be moved and turned onto the other. The printed sum is
   that of the copy which has the number in the key.
 - In the key, loops of different shapes run side by side where they share a beam. All of the traces
