@@ -1,7 +1,9 @@
 # Notes
 
 ## Open questions about the spec
-None.
+- **Is one exception to rule 7 acceptable?** If the drawing's file can't be seen until the output
+  folder has been made, a refused run with a new `-o a/b` removes `b`, but leaves an empty `a`. The
+  program has no right to remove anything outside the folder that `-o` names. No file is touched.
 
 ## Rules that must always hold
 1. My design is called impossible only if the key shows a loop, made of beams in my picture, that
@@ -16,8 +18,8 @@ None.
 8. Every triangle of joined beams in my design is traced on the key, and counted once.
 
 ## Other rules
-- The spec's "bridge" has two kinds: an *overpass* is a beam that passes over another, and a *bridge*
-  ties two motifs together.
+- The spec's "bridge" has two kinds: an *overpass* is a beam that passes over another, and a
+  *bridge* ties two motifs together.
 - An overpass alone never makes a design impossible, so a weave with no bad loop is "Not
   impossible".
 - A design has far too many loops to list. Besides the triangles, the key tries the loop around each
