@@ -1,9 +1,7 @@
 # Notes
 
 ## Open questions about the spec
-- **Is one exception to rule 7 acceptable?** If the drawing's file can't be seen until the output
-  folder has been made, a refused run with a new `-o a/b` removes `b`, but leaves an empty `a`. The
-  program has no right to remove anything outside the folder that `-o` names. No file is touched.
+None.
 
 ## Rules that must always hold
 1. My design is called impossible only if the key shows a loop, made of beams in my picture, that
@@ -14,8 +12,14 @@
 5. A generated design always has an impossible loop, and the symmetry that I asked for.
 6. The same drawing, or the same seed, with the same options gives the same files.
 7. Saving a drawing never replaces a file that holds something else, and a run that's refused for a
-   drawing's file leaves my folders as they were.
+   drawing's file leaves my folders as they were. The one exception is a file that can't be seen
+   until the output folder has been made. Then a new `-o a/b` may leave an empty `a`.
 8. Every triangle of joined beams in my design is traced on the key, and counted once.
+9. On a sheet, nothing is painted in my margin or in the clear area that I'm told of, and the frame
+   keeps to my band and slack. The picture prints at true size, to within 0.05 mm.
+10. The verdict and the key are about the very frame that's on my sheet.
+11. A run that's refused over its sheet makes no folder, saves no drawing, and leaves an earlier
+    ornament and key alone.
 
 ## Other rules
 - The spec's "bridge" has two kinds: an *overpass* is a beam that passes over another, and a
@@ -48,3 +52,10 @@
 - A run that's cut short may leave an ornament with no key, but never with another design's key.
 - `--drawing` also refuses a folder, a device such as /dev/stdout, and a link that leads to no file.
 - Runs into one folder take turns.
+- A length in millimeters is plain digits, with or without a point and one more digit. So `.5`,
+  `10.50` and `1e2` are refused. So are `a4` and `594X420`.
+- The default band and slack aren't rounded, so on A1 they're 74.25 and 5.94 mm.
+- A frame that's exactly at its band or its slack fits. No frame has exactly a sheet's proportions,
+  so `--slack` can't be 0.
+- A beam width that's halfway between two hundredths is rounded up.
+- A sheet's options are checked before the drawing is read, so if both are wrong, the run exits 2.
