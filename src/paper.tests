@@ -1,0 +1,68 @@
+fn sheet_of(size: Str, margin: Str = "", band: Str = "", slack: Str = "") -> Sheet? {
+  format = Format.read(size) else panic("not a size")
+  format.sheet(Margin.read(margin), Measure.read(band), Measure.read(slack))
+}
+
+test "each A size is upright, and is half of the one before" {
+  var (width, height) = (841, 1189)
+  for number in 0..=5 {
+    expect Format.read("A{number}")?.text() == "{width}x{height}"
+    (width, height) = (height / 2, width)
+  }
+}
+
+test "a size is a width and a height" {
+  size = each("594x420", "215.9x279.4", "0.1x10000")
+  expect Format.read(size)?.text() == size
+}
+
+expect Format.read(each("", "A", "A6", "a4", "B2", "594", "594X420", "1x2x3", "A4x5")) is none
+
+type Tenths = Int where 1 <= it <= 100_000
+
+test "a length is read exactly, with or without its decimal" (tenths: Tenths) {
+  expect Measure.read("{tenths / 10}.{tenths % 10}")?.length == Millimeters(tenths).div(10, :floor)
+  expect Margin.read("{tenths / 10}")?.length == Millimeters(tenths / 10)
+}
+
+test "only a margin may be 0" {
+  zero = each("0", "0.0")
+  expect Margin.read(zero) == Margin { length: 0 } and Measure.read(zero) is none
+  expect Format.read("{zero}x5") is none and Format.read("5x{zero}") is none
+}
+
+test "anything else is refused, wherever a length goes" {
+  text = each(
+    "",
+    "10000.1",
+    "1.25",
+    "10.50",
+    ".5",
+    "5.",
+    "-1",
+    "-0",
+    "+5",
+    "1e2",
+    "5mm",
+    " 5",
+    "nan",
+    "9".repeat(30),
+  )
+  expect Margin.read(text) is none and Measure.read(text) is none
+  expect Format.read("{text}x5") is none and Format.read("5x{text}") is none
+}
+
+test "the default band and slack are exact shares of the shorter side" {
+  expect sheet_of("A1") == Sheet { width: 594, height: 841, margin: 10, band: 74.25, slack: 5.94 }
+  expect sheet_of("279.4x215.9")
+    == Sheet { width: 279.4, height: 215.9, margin: 10, band: 26.9875, slack: 2.159 }
+  expect sheet_of("A1", "0", "30.5", "7")
+    == Sheet { width: 594, height: 841, margin: 0, band: 30.5, slack: 7 }
+}
+
+test "the margin and the band together stay under half of the shorter side" {
+  size = each("200x300", "300x200")
+  expect sheet_of(size, "20", "79.9") is not none and sheet_of(size, "20", "80") is none
+  expect sheet_of(size, "74.9") is not none and sheet_of(size, "75") is none
+  expect sheet_of(size, band: "89.9") is not none and sheet_of(size, band: "90") is none
+}
