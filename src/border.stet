@@ -127,6 +127,15 @@ fn add_side(edit design: Network, motif: Network, start: Point, period: Point, c
   for i in 0..copies - 1 { stamp(edit design, ties, start.plus(period.scaled(i))) }
 }
 
+// The offsets from a copy of the motif to the next one across, and to the next one down.
+pub fn periods(extent: Extent, gap: Int) -> (Point, Point) {
+  rightward = grid.origin.moved(:east, (extent.right - extent.left).ceil_div(2) + gap)
+
+  // Only every second row of the grid has a point that's straight below the origin.
+  row_pairs = max(1, (extent.bottom - extent.top + gap).ceil_div(2))
+  (rightward, grid.origin.moved(:south_east, row_pairs).moved(:south_west, row_pairs))
+}
+
 pub fn repeat(motif: Network, layout: Layout) -> Network {
   // Neither another copy nor a bridge cuts a loop of the motif, so an impossible one stays so.
   claim if plane.overpasses_are_crossings(motif) {
@@ -136,11 +145,7 @@ pub fn repeat(motif: Network, layout: Layout) -> Network {
   }
 
   extent = Extent.of(motif.points().keys())
-  rightward = grid.origin.moved(:east, (extent.right - extent.left).ceil_div(2) + layout.gap)
-
-  // Only every second row of the grid has a point that's straight below the origin.
-  row_pairs = max(1, (extent.bottom - extent.top + layout.gap).ceil_div(2))
-  downward = grid.origin.moved(:south_east, row_pairs).moved(:south_west, row_pairs)
+  (rightward, downward) = periods(extent, layout.gap)
 
   var design = Network {}
   for row in [0, layout.down - 1] {

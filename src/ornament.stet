@@ -12,6 +12,9 @@ import ./picture { Picture, Triangle }
 import ./space
 import ./svg { Bounds, Figure, Spot }
 
+// The width of a line of ink, in pixels. Half of it lies outside the edge that it marks.
+pub const ink_width = 0.6
+
 pub data Palette {
   light: Color = colors.rgb(0xf6, 0xdf, 0xb2),
   middle: Color = colors.rgb(0xe0, 0x7a, 0x4f),
@@ -172,7 +175,7 @@ pub fn draw(picture: Picture, palette: Palette) -> Figure {
   lines = edges(picture).map(ends => ends.map(Spot.of))
   Figure {
     shapes: """
-      {tones}<path class="edges" fill="none" stroke="{palette.ink.text()}" stroke-width="0.6" d="{lines.map(line => svg.polyline(line)).join("")}"/>
+      {tones}<path class="edges" fill="none" stroke="{palette.ink.text()}" stroke-width="{svg.number(ink_width)}" d="{lines.map(line => svg.polyline(line)).join("")}"/>
       """,
     bounds: Bounds.around(lines.flat_map(line => line), svg.cube_edge),
   }

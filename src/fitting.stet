@@ -1,0 +1,128 @@
+// Chooses the frame for a sheet of paper. Frames are measured without being built.
+//
+// Ties are common, and a frame can be exactly at its band, so nothing here is compared as a float.
+// Lengths in the ornament are whole numbers of a tiny unit, and only a row's height is rounded.
+import ./border { Layout }
+import ./grid { Extent }
+import ./network { Network }
+import ./paper { Distance, Sheet }
+import ./picture { Pitch }
+import ./ornament
+import ./svg
+
+const beam_width = 1_000_000_000_000
+const column_width = beam_width / 2
+const row_height = units_of(0.75.sqrt())
+const ink_width = units_of(ornament.ink_width / svg.cube_edge)
+
+fn units_of(beams: F64) -> Int {
+  (beams * F64(beam_width)).round().to_int() else panic("it's less than a beam's width")
+}
+
+pub type Count = Int where 2 <= it <= 200
+
+// A count that's none is left to be chosen.
+pub data Request { sheet: Sheet, across: Count?, down: Count?, gap: Int, pitch: Pitch }
+  where gap >= 0
+
+// A frame's size in one direction, to the outer edge of its ink.
+pub data Span {
+  whole: i128,
+  side: i128,  // the thickness of the side at each end
+} where 0 < side <= whole
+
+// The frame's width and its height. A joint's cube reaches two columns and a row from its middle.
+fn spans(extent: Extent, layout: Layout, pitch: Pitch) -> (Span, Span) {
+  (rightward, downward) = border.periods(extent, layout.gap)
+  width = (i128(extent.right - extent.left) * pitch + 4) * column_width + ink_width
+  height = (i128(extent.bottom - extent.top) * pitch + 2) * row_height + ink_width
+  to_last_across = i128(layout.across - 1) * rightward.column() * pitch * column_width
+  to_last_down = i128(layout.down - 1) * downward.row() * pitch * row_height
+  (
+    Span { whole: to_last_across + width, side: width },
+    Span { whole: to_last_down + height, side: height },
+  )
+}
+
+// A length of `art` in the ornament is printed `paper` long, in the units of Millimeters.
+pub data Scale { paper: Int, art: i128 } where paper > 0 and art > 0
+
+fn Scale.is_below(self, other: Scale) -> Bool { @paper * other.art < other.paper * @art }
+
+// A frame that's centered on a sheet.
+pub data Frame { sheet: Sheet, layout: Layout, wide: Span, high: Span, scale: Scale }
+
+// The length between the margins, along an edge of the sheet.
+fn room(sheet: Sheet, edge: Distance) -> Int { (edge - sheet.margin * 2).units }
+
+// The frame with these counts, as large as the margin allows.
+fn candidate(extent: Extent, request: Request, across: Count, down: Count) -> Frame {
+  sheet = request.sheet
+  layout = Layout { across, down, gap: request.gap }
+  (wide, high) = spans(extent, layout, request.pitch)
+  by_width = Scale { paper: room(sheet, sheet.width), art: wide.whole }
+  by_height = Scale { paper: room(sheet, sheet.height), art: high.whole }
+  Frame {
+    sheet,
+    layout,
+    wide,
+    high,
+    scale: if by_width.is_below(by_height) { by_width } else { by_height },
+  }
+}
+
+// Says whether two opposite sides keep to the slack and the band. To avoid dividing, each length is
+// that of both sides together, times the scale's `art`.
+fn Frame.fits_along(self, edge: Distance, span: Span) -> Bool {
+  shortfall = room(@sheet, edge) * @scale.art - span.whole * @scale.paper
+  reach = shortfall + 2 * span.side * @scale.paper
+  shortfall <= 2 * @sheet.slack.units * @scale.art and reach <= 2 * @sheet.band.units * @scale.art
+}
+
+fn Frame.fits(self) -> Bool {
+  @fits_along(@sheet.width, @wide) and @fits_along(@sheet.height, @high)
+}
+
+fn Frame.copies(self) -> Int { 2 * (@layout.across + @layout.down) - 4 }
+
+fn Frame.is_better_than(self, other: Frame) -> Bool {
+  other.scale.is_below(@scale) or (not @scale.is_below(other.scale) and @copies() > other.copies())
+}
+
+// Of the frames that fit, the one with the widest beams, and on a tie the most copies.
+pub fn choose(motif: Network, request: Request) -> Frame? {
+  extent = Extent.of(motif.points().keys())
+  var best: Frame? = none
+  for across in (request.across else 2)..=(request.across else 200) {
+    for down in (request.down else 2)..=(request.down else 200) {
+      frame = candidate(extent, request, across, down)
+      if not frame.fits() { continue }
+      if best is some(so_far) and not frame.is_better_than(so_far) { continue }
+      best = frame
+    }
+  }
+
+  best
+}
+
+pub type Hundredths = Decimal(2)
+pub type Tenths = Decimal(1)
+
+// The width of a beam in millimeters, to the nearest hundredth.
+pub fn Frame.beam_width(self) -> Hundredths {
+  count = (i128(beam_width) * @scale.paper).div_round(100 * @scale.art, :half_up) else never
+  Hundredths.units(Int(count))
+}
+
+// The length between two opposite sides in millimeters, rounded down.
+fn Frame.clear_length(self, span: Span) -> Tenths {
+  Tenths.units(Int(((span.whole - 2 * span.side) * @scale.paper).floor_div(1000 * @scale.art)))
+}
+
+pub fn Frame.summary(self) -> Text {
+  size = "{paper.shortest_text(@sheet.width)} x {paper.shortest_text(@sheet.height)}"
+  """
+    Sheet {size} mm: {@layout.across} across, {@layout.down} down, beams {@beam_width()} mm wide.
+    Clear area {@clear_length(@wide)} x {@clear_length(@high)} mm, centered.
+    """
+}

@@ -1,0 +1,139 @@
+import arrays
+import random
+import ./drawing
+import ./paper { Format, Margin, Measure, Millimeters }
+import ./reading
+import ./samples { SmallGap, SmallPitch }
+import ./ornament
+import ./svg
+
+fn request_for(size: Str, margin: Str = "", band: Str = "", slack: Str = "") -> Request {
+  sheet = Format.read(size)?.sheet(Margin.read(margin), Measure.read(band), Measure.read(slack))
+    else panic("not a sheet")
+  Request { sheet, across: none, down: none, gap: 1, pitch: 4 }
+}
+
+fn triangle_frame(request: Request) -> Frame? { choose(drawing.parse(samples.triangle), request) }
+
+test "the Penrose triangle on A1" {
+  expect triangle_frame(request_for("A1"))?.summary() == """
+    Sheet 594 x 841 mm: 8 across, 10 down, beams 6.10 mm wide.
+    Clear area 451.2 x 707.8 mm, centered.
+    """
+}
+
+// With 2 across, the frame is 22.06 beams wide, and its sides are 10.06 thick. So with 220.6 mm
+// between the margins, a beam is just 10 mm wide, and the frame reaches just 100.6 mm inward.
+fn two_across(size: Str, band: Str) -> Frame? {
+  triangle_frame(Request { ..request_for(size, band: band, slack: "70"), across: 2, down: 2 })
+}
+
+test "a frame that's exactly at its band fits, and an exact clear area isn't rounded down" {
+  expect two_across("240.6x250", "100.6")?.summary() == """
+    Sheet 240.6 x 250 mm: 2 across, 2 down, beams 10.00 mm wide.
+    Clear area 19.4 x 51.3 mm, centered.
+    """
+  expect two_across("240.6x250", "100.5") is none
+}
+
+test "of frames whose beams are as wide, the one with the most copies is taken" {
+  request = Request { ..request_for("A2", band: "90", slack: "50"), across: 12 }
+  [fewer, most] =
+    [14, 15].filter_map(down => triangle_frame(Request { ..request, down })) else panic("both fit")
+  expect fewer.scale == most.scale and triangle_frame(request) == most
+}
+
+test "the counts go from 2 to 200" {
+  expect triangle_frame(request_for("240.6x250", band: "105", slack: "10"))?.layout
+    == Layout { across: 2, down: 2, gap: 1 }
+
+  // 200 across are 2398.06 beams wide, so their sides only just keep to a band of 10.1 mm.
+  expect triangle_frame(request_for("2418x2412.1", band: "10.1"))?.layout
+    == Layout { across: 200, down: 173, gap: 1 }
+  expect triangle_frame(request_for("2418x2412.1", band: "9.9")) is none
+}
+
+test "the largest sheet, gap and length don't overflow" {
+  request = Request { ..request_for("10000x10000", "0"), gap: 1_000_000, pitch: 1_000_000 }
+  expect triangle_frame(request)?.layout == Layout { across: 7, down: 8, gap: 1_000_000 }
+}
+
+// The width and height of a design's ink in beam widths, as they're read from its picture.
+fn inked_size(design: Network, pitch: Pitch) -> [F64; 2] {
+  image = ornament.draw(picture.paint(design, pitch), ornament.Palette {}).document("")
+  stroke = reading.numbers(reading.attribute(image, "stroke-width"))[0]
+  ends = reading.inked(image).keys().flat_map(link => [link.from, link.to()]).map(svg.Spot.of)
+  bounds = svg.Bounds.around(ends, stroke / 2.0)
+  [bounds.width / 10.0, bounds.height / 10.0]
+}
+
+data Modeled { across: Int, down: Int, beam: F64, clear: [F64; 2] }
+
+// The ticket's rule, in plain millimeters. Its sizes come from pictures of a motif and a frame.
+fn model_choice(motif: Network, request: Request) -> Modeled? {
+  Request { sheet, gap, pitch, .. } = request
+  one = inked_size(motif, pitch)
+  two = inked_size(border.repeat(motif, Layout { across: 2, down: 2, gap }), pitch)
+  edges = [F64(sheet.width), F64(sheet.height)]
+  (margin, band, slack) = (F64(sheet.margin), F64(sheet.band), F64(sheet.slack))
+  var fitting = List<Modeled>()
+  for across in 2..=200 {
+    for down in 2..=200 {
+      if (request.across else across) != across or (request.down else down) != down { continue }
+      size = [
+        one[0] + F64(across - 1) * (two[0] - one[0]),
+        one[1] + F64(down - 1) * (two[1] - one[1]),
+      ]
+      beam = min((edges[0] - 2.0 * margin) / size[0], (edges[1] - 2.0 * margin) / size[1])
+      outer = arrays.map([0, 1], i => (edges[i] - beam * size[i]) / 2.0)
+      inner = arrays.map([0, 1], i => outer[i] + beam * one[i])
+      if outer.all(at => at <= margin + slack) and inner.all(at => at <= margin + band + 1e-9) {
+        fitting.push(Modeled {
+          across,
+          down,
+          beam,
+          clear: arrays.map([0, 1], i => edges[i] - 2.0 * inner[i]),
+        })
+      }
+    }
+  }
+
+  fitting.max_by(frame => (frame.beam, frame.across + frame.down))
+}
+
+// The lengths are in proportion to each other, so that a frame fits about as often as not.
+fn random_request(seed: Int, gap: SmallGap, pitch: SmallPitch) -> Request {
+  var rng = random.new(seed)
+  shorter = 100 + rng.below(30_000)
+  longer = shorter + rng.below(2 * shorter)
+  (width, height) = if rng.chance(0.5) { (shorter, longer) } else { (longer, shorter) }
+  sheet = Sheet {
+    width: Millimeters.units(1000 * width),
+    height: Millimeters.units(1000 * height),
+    margin: Millimeters.units(1000 * rng.below(shorter / 10)),
+    band: Millimeters.units(1000 * (1 + rng.below(shorter / [3, 30][rng.below(2)]))),
+    slack: Millimeters.units(1000 * (1 + rng.below(shorter / [5, 100][rng.below(2)]))),
+  }
+
+  across = if rng.chance(0.25) { Count.of(2 + rng.below(30)) } else { none }
+  down = if rng.chance(0.25) { Count.of(2 + rng.below(30)) } else { none }
+  Request { sheet, across, down, gap, pitch }
+}
+
+test "the choice and its sizes are those of a plain model" (
+  seed: Int,
+  gap: SmallGap,
+  pitch: SmallPitch,
+) {
+  motif = samples.scribble(seed)
+  request = random_request(seed, gap, pitch)
+  (chosen, modeled) = (choose(motif, request), model_choice(motif, request))
+  expect chosen?.layout
+    == modeled.map(frame => Layout { across: frame.across, down: frame.down, gap })
+  if chosen is some(frame) and modeled is some(expected) {
+    expect (F64(frame.beam_width()) - expected.beam).abs() <= 0.005 + 1e-9
+    for i, span in [frame.wide, frame.high] {
+      expect -1e-9 <= expected.clear[i] - F64(frame.clear_length(span)) < 0.1
+    }
+  }
+}
