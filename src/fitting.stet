@@ -105,6 +105,11 @@ pub fn choose(motif: Network, request: Request) -> Frame? {
   best
 }
 
+// How many beam widths a length on the sheet is.
+pub fn Frame.in_beams(self, length: Distance) -> F64 {
+  F64(length.units * @scale.art) / F64(i128(beam_width) * @scale.paper)
+}
+
 pub type Hundredths = Decimal(2)
 pub type Tenths = Decimal(1)
 

@@ -1,17 +1,9 @@
 import arrays
-import random
 import ./drawing
-import ./paper { Format, Margin, Measure, Millimeters }
 import ./reading
-import ./samples { SmallGap, SmallPitch }
+import ./samples { SmallGap, SmallPitch, random_request, request_for }
 import ./ornament
 import ./svg
-
-fn request_for(size: Str, margin: Str = "", band: Str = "", slack: Str = "") -> Request {
-  sheet = Format.read(size)?.sheet(Margin.read(margin), Measure.read(band), Measure.read(slack))
-    else panic("not a sheet")
-  Request { sheet, across: none, down: none, gap: 1, pitch: 4 }
-}
 
 fn triangle_frame(request: Request) -> Frame? { choose(drawing.parse(samples.triangle), request) }
 
@@ -99,25 +91,6 @@ fn model_choice(motif: Network, request: Request) -> Modeled? {
   }
 
   fitting.max_by(frame => (frame.beam, frame.across + frame.down))
-}
-
-// The lengths are in proportion to each other, so that a frame fits about as often as not.
-fn random_request(seed: Int, gap: SmallGap, pitch: SmallPitch) -> Request {
-  var rng = random.new(seed)
-  shorter = 100 + rng.below(30_000)
-  longer = shorter + rng.below(2 * shorter)
-  (width, height) = if rng.chance(0.5) { (shorter, longer) } else { (longer, shorter) }
-  sheet = Sheet {
-    width: Millimeters.units(1000 * width),
-    height: Millimeters.units(1000 * height),
-    margin: Millimeters.units(1000 * rng.below(shorter / 10)),
-    band: Millimeters.units(1000 * (1 + rng.below(shorter / [3, 30][rng.below(2)]))),
-    slack: Millimeters.units(1000 * (1 + rng.below(shorter / [5, 100][rng.below(2)]))),
-  }
-
-  across = if rng.chance(0.25) { Count.of(2 + rng.below(30)) } else { none }
-  down = if rng.chance(0.25) { Count.of(2 + rng.below(30)) } else { none }
-  Request { sheet, across, down, gap, pitch }
 }
 
 test "the choice and its sizes are those of a plain model" (

@@ -163,9 +163,9 @@ fn edges(picture: Picture) -> List<[Point; 2]> {
   })
 }
 
-pub fn draw(picture: Picture, palette: Palette) -> Figure {
+pub fn draw(picture: Picture, palette: Palette, places: svg.Places = 2) -> Figure {
   tones: List<Html> = Axis.all.map(face => {
-    shapes = outlines(picture, face).map(corners => svg.polygon(corners.map(Spot.of)))
+    shapes = outlines(picture, face).map(corners => svg.polygon(corners.map(Spot.of), places))
     """
       <path class="{face.name}-faces" fill="{palette.tone(face).text()}" d="{shapes.join("")}"/>
 
@@ -175,7 +175,7 @@ pub fn draw(picture: Picture, palette: Palette) -> Figure {
   lines = edges(picture).map(ends => ends.map(Spot.of))
   Figure {
     shapes: """
-      {tones}<path class="edges" fill="none" stroke="{palette.ink.text()}" stroke-width="{svg.number(ink_width)}" d="{lines.map(line => svg.polyline(line)).join("")}"/>
+      {tones}<path class="edges" fill="none" stroke="{palette.ink.text()}" stroke-width="{svg.number(ink_width)}" d="{lines.map(line => svg.polyline(line, places)).join("")}"/>
       """,
     bounds: Bounds.around(lines.flat_map(line => line), svg.cube_edge),
   }

@@ -1,7 +1,9 @@
-// Designs that the tests of several modules share.
+// Designs and sheets that the tests of several modules share.
 import random
+import ./fitting { Count, Request }
 import ./grid { Axis, Point }
 import ./network { Link, Network }
+import ./paper { Format, Margin, Measure, Millimeters, Sheet }
 
 pub const triangle: Str = embed "../examples/triangle.txt"
 pub const window: Str = embed "../examples/window.txt"
@@ -32,4 +34,29 @@ pub fn scribble(seed: Int) -> Network {
   }
 
   scribbled
+}
+
+pub fn request_for(size: Str, margin: Str = "", band: Str = "", slack: Str = "") -> Request {
+  sheet = Format.read(size)?.sheet(Margin.read(margin), Measure.read(band), Measure.read(slack))
+    else panic("not a sheet")
+  Request { sheet, across: none, down: none, gap: 1, pitch: 4 }
+}
+
+// The lengths are in proportion to each other, so that a frame fits about as often as not.
+pub fn random_request(seed: Int, gap: SmallGap, pitch: SmallPitch) -> Request {
+  var rng = random.new(seed)
+  shorter = 100 + rng.below(30_000)
+  longer = shorter + rng.below(2 * shorter)
+  (width, height) = if rng.chance(0.5) { (shorter, longer) } else { (longer, shorter) }
+  sheet = Sheet {
+    width: Millimeters.units(1000 * width),
+    height: Millimeters.units(1000 * height),
+    margin: Millimeters.units(1000 * rng.below(shorter / 10)),
+    band: Millimeters.units(1000 * (1 + rng.below(shorter / [3, 30][rng.below(2)]))),
+    slack: Millimeters.units(1000 * (1 + rng.below(shorter / [5, 100][rng.below(2)]))),
+  }
+
+  across = if rng.chance(0.25) { Count.of(2 + rng.below(30)) } else { none }
+  down = if rng.chance(0.25) { Count.of(2 + rng.below(30)) } else { none }
+  Request { sheet, across, down, gap, pitch }
 }

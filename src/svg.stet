@@ -36,16 +36,23 @@ pub fn Bounds.around(spots: [Spot], margin: F64) -> Bounds {
   }
 }
 
-pub fn Bounds.view_box(self) -> Text { [@left, @top, @width, @height].map(number).join(" ") }
+// How many decimals a number is written with. Two are enough for a picture that's shown in pixels.
+pub type Places = Int where 0 <= it <= 6
 
-pub fn number(value: F64) -> Text { value.round_to(2).to_fixed(2).without_trailing_zeros() }
-
-// The path data for a line through the spots.
-pub fn polyline(spots: [Spot]) -> Text {
-  "M" + spots.map(spot => "{number(spot.x)},{number(spot.y)}").join(" ")
+pub fn Bounds.view_box(self, places: Places = 2) -> Text {
+  [@left, @top, @width, @height].map(value => number(value, places)).join(" ")
 }
 
-pub fn polygon(corners: [Spot]) -> Text { polyline(corners) + "Z" }
+pub fn number(value: F64, places: Places = 2) -> Text {
+  value.round_to(places).to_fixed(places).without_trailing_zeros()
+}
+
+// The path data for a line through the spots.
+pub fn polyline(spots: [Spot], places: Places = 2) -> Text {
+  "M" + spots.map(spot => "{number(spot.x, places)},{number(spot.y, places)}").join(" ")
+}
+
+pub fn polygon(corners: [Spot], places: Places = 2) -> Text { polyline(corners, places) + "Z" }
 
 pub data Figure { shapes: Html, bounds: Bounds }
 
@@ -65,10 +72,15 @@ pub fn label(text: Str, at: Spot, size: Int) -> Html {
 }
 
 pub fn Figure.document(self, title: Str) -> Text {
+  page(title, @shapes, @bounds.view_box(), number(@bounds.width), number(@bounds.height))
+}
+
+// A whole SVG file. Its width and height may have units.
+pub fn page(title: Str, shapes: Html, view_box: Str, width: Str, height: Str) -> Text {
   image: Html = """
-    <svg xmlns="http://www.w3.org/2000/svg" viewBox="{@bounds.view_box()}" width="{number(@bounds.width)}" height="{number(@bounds.height)}" stroke-linejoin="round" stroke-linecap="round">
+    <svg xmlns="http://www.w3.org/2000/svg" viewBox="{view_box}" width="{width}" height="{height}" stroke-linejoin="round" stroke-linecap="round">
     <title>{title}</title>
-    {@shapes}
+    {shapes}
     </svg>
 
     """

@@ -1,0 +1,32 @@
+import ./border
+import ./drawing
+import ./fitting { Request }
+import ./network { Network }
+import ./printing
+import ./reading
+import ./samples { SmallGap, SmallPitch, request_for }
+
+fn check_poster(motif: Network, request: Request, frame: Frame) {
+  design = border.repeat(motif, frame.layout)
+  image = draw(picture.paint(design, request.pitch), Palette {}, frame)
+  printing.check_sheet(image, frame.summary(), request.sheet)
+  expect reading.shows(image, design, request.pitch)
+}
+
+test "a frame keeps to its band and slack, and out of the margin and the clear area" (
+  seed: Int,
+  gap: SmallGap,
+  pitch: SmallPitch,
+) {
+  set_time_limit(120s)  // A narrow band takes hundreds of copies.
+  motif = samples.scribble(seed)
+  request = samples.random_request(seed, gap, pitch)
+  if fitting.choose(motif, request) is some(frame) { check_poster(motif, request, frame) }
+}
+
+test "it's as exact on the largest sheet and on a tiny one, and for a single beam" {
+  motif = drawing.parse(each(samples.triangle, samples.star, "o---o", "o\n \\\n  o"))
+  (size, band) = each(("10000x10000", "4999.9"), ("1x1.2", "0.4"))
+  request = Request { ..request_for(size, "0", band, band), gap: each(0, 1), pitch: each(3, 4) }
+  check_poster(motif, request, fitting.choose(motif, request) else panic("a frame fits"))
+}
