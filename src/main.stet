@@ -4,11 +4,14 @@ import colors { Color }
 import io
 import ./border { Layout }
 import ./drawing { DrawingError }
+import ./fitting { Count, Frame, Request }
 import ./key
 import ./network { Network, Step }
 import ./ornament { Palette }
+import ./paper { Format, Margin, Measure }
 import ./picture
 import ./plane
+import ./poster
 import ./report
 import ./rosette { Recipe, Symmetry }
 import ./space { is_displaced_by, is_loop }
@@ -25,12 +28,18 @@ type Radius = Int where 2 <= it <= 1_000_000
 data Options {
   command: Command,
   out: cli.File,  // the folder to write into
-  across: Copies = 1,  // how many copies to put side by side
-  down: Copies = 1,  // how many to put one below another. With --across, they make a frame
+  across: Copies?,  // how many copies to put side by side: 1 by default, or what fits --paper
+  down: Copies?,  // how many to put one below another. With --across, they make a frame
   gap: Gap = 1,  // the least room between copies, in grid steps
   length: Length = 4,  // the length of a grid step, in beam widths
   tones: (Color, Color, Color)?,  // the CSS colors of the three faces
   ink: Color?,  // the CSS color of the edges
+  paper: Format?,  // fit a frame to this sheet: A0 to A5, or millimeters such as 594x420
+  margin: Margin?,  // the sheet's blank edge (10 by default)
+  // how far inward from the margin the frame may reach (1/8 of the shorter side by default)
+  band: Measure?,
+  // how far short of the margin it may stop (1/100 of the shorter side by default)
+  slack: Measure?,
 }
 
 type Command =
@@ -48,13 +57,46 @@ Options is cli.Cli {
   command as "COMMAND",
   out as "-o --out FOLDER",
   tones as "--tones LIGHT MIDDLE DARK",
-  ink as "--ink COLOR"
+  ink as "--ink COLOR",
+  paper as "--paper SIZE",
+  margin as "--margin MM",
+  band as "--band MM",
+  slack as "--slack MM"
 }
 
 fn Options.palette(self) -> Palette {
   usual = Palette {}
   (light, middle, dark) = @tones else (usual.light, usual.middle, usual.dark)
   Palette { light, middle, dark, ink: @ink else usual.ink }
+}
+
+// Why a run can't put a frame on a sheet.
+table Misfit | message: LogLine {
+  no_paper   | "--margin, --band and --slack can only be given with --paper."
+  bad_count  | "with --paper, --across and --down have to be from 2 to 200."
+  no_middle  | "--margin and --band together have to be less than half of the sheet's shorter side."
+  no_frame   | "no frame fits this sheet. Try a larger --band or --slack."
+}
+
+fn count_on_paper(given: Copies?) -> Count? {
+  copies = try given
+  Count.of(copies) else fail Misfit.bad_count
+}
+
+// What the frame has to fit, if there's a sheet.
+fn Options.request(self) -> Request? {
+  format = @paper else {
+    if @margin is not none or @band is not none or @slack is not none { fail Misfit.no_paper }
+    return none
+  }
+
+  Request {
+    sheet: format.sheet(@margin, @band, @slack) else fail Misfit.no_middle,
+    across: count_on_paper(@across),
+    down: count_on_paper(@down),
+    gap: @gap,
+    pitch: @length,
+  }
 }
 
 fn motif_for(command: Command) -> Network {
@@ -137,11 +179,16 @@ fn save_pair(folder: Path, ornament_svg: Str, key_svg: Str) {
   io.save("{folder}/key.svg", key_svg)
 }
 
+// A count that's left out is 1, unless there's a sheet to choose it for.
+spec fn is_count_kept(options: Options, given: Copies?, used: Int) -> Bool {
+  if given is some(count) { used == count } else { options.paper is not none or used == 1 }
+}
+
 fn run(options: Options) {
   // The design is the border that was asked for, and a generated motif has the symmetry asked for.
   claim before border.repeat(motif, layout) {
-    layout.across == options.across
-      and layout.down == options.down
+    is_count_kept(options, options.across, layout.across)
+      and is_count_kept(options, options.down, layout.down)
       and layout.gap == options.gap
       and if options.command is :generate(wanted) { plane.is_symmetric(motif, 6 / wanted.symmetry) }
   }
@@ -168,7 +215,15 @@ fn run(options: Options) {
   claim before save_pair(_, ornament_svg, key_svg) {
     any key.draw(subject, art, _) returned image {
       key_svg == image
-        and ornament_svg == art.document("Beam ornament")
+        and (if options.paper is none {
+          ornament_svg == art.document("Beam ornament")
+        } else {
+          any poster.draw(painted, palette, _) returned sheet_svg {
+            ornament_svg == sheet_svg
+              and identical(painted, picture.paint(subject.design, subject.pitch))
+              and identical(palette, subject.palette)
+          }
+        })
         and identical(
           art,
           ornament.draw(picture.paint(subject.design, subject.pitch), subject.palette),
@@ -194,14 +249,22 @@ fn run(options: Options) {
     fail Refusal.named_like_picture(file.text())
   }
 
+  request = options.request()
   motif = motif_for(options.command)
+  frame: Frame? = if request is some(wanted) {
+    fitting.choose(motif, wanted) else fail Misfit.no_frame
+  } else {
+    none
+  }
+
   _lock = if options.command is :generate(wanted) and wanted.drawing is some(file) {
     open_folder_with_drawing(options.out.path(), file, drawing.write(motif))
   } else {
     open_folder(options.out.path())
   }
 
-  layout = Layout { across: options.across, down: options.down, gap: options.gap }
+  layout = frame?.layout
+    else Layout { across: options.across else 1, down: options.down else 1, gap: options.gap }
   design = border.repeat(motif, layout)
 
   // The border keeps the motif's loops, so the verdict has one to find.
@@ -210,7 +273,14 @@ fn run(options: Options) {
 
   subject = key.Subject { design, pitch: options.length, palette: options.palette() }
   art = ornament.draw(picture.paint(design, subject.pitch), subject.palette)
-  save_pair(options.out.path(), art.document("Beam ornament"), key.draw(subject, art, judged))
+  ornament_svg = if frame is some(fitted) {
+    poster.draw(picture.paint(design, subject.pitch), subject.palette, fitted)
+  } else {
+    art.document("Beam ornament")
+  }
+
+  save_pair(options.out.path(), ornament_svg, key.draw(subject, art, judged))
+  if frame is some(fitted) { Console.print(fitted.summary()) }
   Console.print(report.summary(judged))
 }
 
@@ -220,6 +290,7 @@ fn main() -> u8 {
     return match e {
       DrawingError(mistake) => io.report(1, "beams: {mistake}")
       Refusal(refusal) => io.report(2, "beams: {refusal}")
+      Misfit(misfit) => io.report(2, "beams: {misfit.message}")
       io.Error(failure) => io.report(2, "beams: {failure}")
     }
   }

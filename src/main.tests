@@ -6,6 +6,7 @@ import server/scenarios {
 import sim
 import tasks
 import ./audit
+import ./printing
 import ./reading
 import ./samples { SmallGap, SmallPitch, SmallRadius }
 
@@ -327,12 +328,12 @@ fn disk_contents() -> DiskContents {
   main_host().edit_disk(disk => DiskContents { files: disk.files, folders: disk.folders })
 }
 
-// The run names the file and says what to do, and leaves every file and folder as it was.
-fn expect_refusal(command: Str, file: Str, advice: Str) {
+// The run names the file or option and says what to do, and leaves the disk as it was.
+fn expect_refusal(command: Str, culprit: Str, advice: Str) {
   before = disk_contents()
   outcome = run_command(command)
   expect outcome.exit_code == 2 and outcome.stdout == ""
-  expect outcome.stderr.contains(file) and outcome.stderr.contains(advice)
+  expect outcome.stderr.contains(culprit) and outcome.stderr.contains(advice)
   expect disk_contents() == before
 }
 
@@ -492,6 +493,157 @@ test "whatever fails, a key is never left beside another design's ornament" with
     simulate(() => { _ = run_command("draw window.txt -o a") })
     if read_file("a/key.svg") is some(image) {
       expect image.contains(">Impossible") == (saved("a/ornament.svg") == old_ornament)
+    }
+  })
+}
+
+// A run on a sheet prints two lines, and then the verdict of the same command with these counts and
+// no sheet. The key and the beams are that command's too. Returns all that it printed.
+fn run_on_sheet(command: Str, sheet_options: Str, sheet: paper.Sheet, input: Str = "") -> Text {
+  outcome = run_command("{command} {sheet_options} -o art", input: input)
+  expect outcome.exit_code == 0 and outcome.stderr == ""
+  two_lines = outcome.stdout.lines()[..2].join("\n")
+  [_, _, _, _, _, across, _, down, ..] = two_lines.words().list() else panic("there are no counts")
+  plain = run_command("{command} --across {across} --down {down} -o plain", input: input)
+  expect outcome.stdout == "{two_lines}\n{plain.stdout}"
+  expect saved("art/key.svg") == saved("plain/key.svg")
+
+  (image, plain_image) = (saved("art/ornament.svg"), saved("plain/ornament.svg"))
+  printing.check_sheet(image, two_lines, sheet)
+  expect reading.faces(image) == reading.faces(plain_image)
+  expect reading.inked(image) == reading.inked(plain_image)
+  expect reading.colors(image) == reading.colors(plain_image)
+  outcome.stdout
+}
+
+// The legs of the loop around the inside of a frame of triangles.
+fn inner_loop(across: Int, down: Int, top: Int) -> Text {
+  (up, back) = ("+2y -2z ".repeat(down - 1), "-2y +2z ".repeat(down - 1))
+  "{up}+{top}x {back}{"-1x +2y +2z ".repeat(across - 1)}-1x"
+}
+
+test "a frame is fitted to a named sheet" with scenarios {
+  with_tool(() => {
+    sheet = paper.Sheet { width: 594, height: 841, margin: 10, band: 74.25, slack: 5.94 }
+    expect run_on_sheet("draw -", "--paper A1", sheet, samples.triangle) == """
+      Sheet 594 x 841 mm: 8 across, 10 down, beams 6.10 mm wide.
+      Clear area 451.2 x 707.8 mm, centered.
+      Impossible: found 51 loops that can't close in space.
+      Loop 1, in 50 places: +2x +2y +2z = (2, 2, 2)
+      Loop 2, in 1 place: +2y -2z +2y -2z +2y -2z +2y -2z +2y -2z +2y -2z +2y -2z +2y -2z +2y -2z +19x -2y +2z -2y +2z -2y +2z -2y +2z -2y +2z -2y +2z -2y +2z -2y +2z -2y +2z -1x +2y +2z -1x +2y +2z -1x +2y +2z -1x +2y +2z -1x +2y +2z -1x +2y +2z -1x = (12, 12, 12)
+
+      """
+  })
+}
+
+test "the artist chooses the sheet's size, its margin and the band" with scenarios {
+  with_tool(() => {
+    sheet = paper.Sheet { width: 594, height: 420, margin: 15, band: 80, slack: 4.2 }
+    expect run_on_sheet("draw star.txt", "--paper 594x420 --margin 15 --band 80", sheet) == """
+      Sheet 594 x 420 mm: 9 across, 5 down, beams 3.95 mm wide.
+      Clear area 449.8 x 266.4 mm, centered.
+      Impossible: found 48 loops that can't close in space.
+      Loop 1, in 48 places: +3x +3y +3z = (3, 3, 3)
+
+      """
+  })
+}
+
+test "a generated motif is fitted to a sheet too" with scenarios {
+  with_tool(() => {
+    sheet = paper.Sheet { width: 420, height: 594, margin: 10, band: 52.5, slack: 4.2 }
+    expect run_on_sheet("generate --seed 3 --symmetry 6 --radius 3 --length 3", "--paper A2", sheet)
+      == """
+        Sheet 420 x 594 mm: 8 across, 9 down, beams 4.19 mm wide.
+        Clear area 305.8 x 471.8 mm, centered.
+        Impossible: found 240 loops that can't close in space.
+        Loop 1, in 180 places: +1y +1x +1z = (1, 1, 1)
+        Loop 2, in 60 places: +3y +3x +3z = (3, 3, 3)
+
+        """
+  })
+}
+
+test "a count that's given is kept, and the other is chosen" with scenarios {
+  with_tool(() => {
+    sheet = paper.Sheet { width: 420, height: 594, margin: 10, band: 90, slack: 50 }
+    expect run_on_sheet("draw triangle.txt", "--paper A2 --across 12 --band 90 --slack 50", sheet)
+      == """
+        Sheet 420 x 594 mm: 12 across, 15 down, beams 2.82 mm wide.
+        Clear area 343.3 x 521.6 mm, centered.
+        Impossible: found 79 loops that can't close in space.
+        Loop 1, in 78 places: +2x +2y +2z = (2, 2, 2)
+        Loop 2, in 1 place: +2y -2z +2y -2z +2y -2z +2y -2z +2y -2z +2y -2z +2y -2z +2y -2z +2y -2z +2y -2z +2y -2z +2y -2z +2y -2z +2y -2z +31x -2y +2z -2y +2z -2y +2z -2y +2z -2y +2z -2y +2z -2y +2z -2y +2z -2y +2z -2y +2z -2y +2z -2y +2z -2y +2z -2y +2z -1x +2y +2z -1x +2y +2z -1x +2y +2z -1x +2y +2z -1x +2y +2z -1x +2y +2z -1x +2y +2z -1x +2y +2z -1x +2y +2z -1x +2y +2z -1x = (20, 20, 20)
+
+        """
+  })
+}
+
+test "a sheet may have decimals and no margin" with scenarios {
+  with_tool(() => {
+    sheet = paper.Sheet { width: 215.9, height: 279.4, margin: 0, band: 30.5, slack: 2.159 }
+    expect run_on_sheet(
+      "draw window.txt --gap 0",
+      "--paper 215.9x279.4 --margin 0 --band 30.5",
+      sheet,
+    ) == """
+      Sheet 215.9 x 279.4 mm: 9 across, 20 down, beams 1.96 mm wide.
+      Clear area 160.7 x 241.1 mm, centered.
+      Not impossible: every loop closes in space.
+
+      """
+  })
+}
+
+test "both counts are kept, and transparent ink takes as much room as any" with scenarios {
+  with_tool(() => {
+    sheet = paper.Sheet { width: 210, height: 297, margin: 10, band: 85, slack: 60 }
+    options = "--paper A4 --across 7 --down 5 --band 85 --slack 60"
+    printed = run_on_sheet("draw star.txt", options, sheet)
+    expect printed.starts_with("Sheet 210 x 297 mm: 7 across, 5 down,")
+    expect run_on_sheet("draw star.txt --ink transparent --tones red tan navy", options, sheet)
+      == printed
+  })
+}
+
+test "a frame that doesn't fit leaves no drawing behind" with scenarios {
+  with_tool(() => {
+    recipe = "generate --seed 3 --symmetry 6 --radius 3 --paper A2 --drawing motif.txt -o art"
+    expect_refusal("{recipe} --across 5 --down 5", "--band", "--slack")
+    expect_refusal("draw motif.txt -o art", "motif.txt", "no such file")
+    expect run_command(recipe).exit_code == 0
+    expect saved("motif.txt")
+      == drawing.write(rosette.generate(Recipe { seed: 3, symmetry: 6, radius: 3 }))
+  })
+}
+
+test "a run that's refused over its sheet says why, and leaves the disk as it was" with scenarios {
+  with_tool(() => {
+    expect run_command("draw triangle.txt -o earlier").exit_code == 0
+    for (options, name, reason) in [
+      ("--paper A4 --band 0.1", "--band", "--slack"),
+      ("--paper A4 --across 3 --down 200", "--band", "--slack"),
+      ("--paper A4 --band 95", "--band", "half"),
+      ("--paper A4 --margin 78.8", "--margin", "half"),
+      ("--paper 20x500", "--margin", "half"),
+      ("--paper A4 --across 1", "--across", "2 to 200"),
+      ("--paper A4 --down 1", "--down", "2 to 200"),
+      ("--paper A4 --across 201", "--across", "2 to 200"),
+      ("--paper A4 --down 201", "--down", "2 to 200"),
+      ("--paper A6", "--paper", "A0 to A5"),
+      ("--paper 10000.1x500", "--paper", "10000"),
+      ("--paper A4 --margin -1", "--margin", "from 0"),
+      ("--paper A4 --band 30.25", "--band", "one decimal"),
+      ("--paper A4 --slack 0", "--slack", "above 0"),
+      ("--margin 10", "--margin", "--paper"),
+      ("--across 5 --down 7 --band 40", "--band", "--paper"),
+      ("--slack 5", "--slack", "--paper"),
+    ] {
+      for command in ["draw triangle.txt", "generate --radius 3 --drawing motif.txt"] {
+        for folder in ["earlier", "new/and/deep"] {
+          expect_refusal("{command} {options} -o {folder}", name, reason)
+        }
+      }
     }
   })
 }
