@@ -2,6 +2,8 @@
 //
 // Ties are common, and a frame can be exactly at its band, so nothing here is compared as a float.
 // Lengths in the ornament are whole numbers of a tiny unit, and only a row's height is rounded.
+part proofs/fitting
+
 import ./border { Layout }
 import ./grid { Extent }
 import ./network { Network }
@@ -57,6 +59,10 @@ fn room(sheet: Sheet, edge: Distance) -> Int { (edge - sheet.margin * 2).units }
 
 // The frame with these counts, as large as the margin allows.
 fn candidate(extent: Extent, request: Request, across: Count, down: Count) -> Frame {
+  claim result.sheet == request.sheet and result.layout == Layout { across, down, gap: request.gap }
+  claim (result.wide, result.high) == spans(extent, result.layout, request.pitch)
+  claim fills_margin(result)
+
   sheet = request.sheet
   layout = Layout { across, down, gap: request.gap }
   (wide, high) = spans(extent, layout, request.pitch)
@@ -71,6 +77,32 @@ fn candidate(extent: Extent, request: Request, across: Count, down: Count) -> Fr
   }
 }
 
+fn candidates(extent: Extent, request: Request) -> List<Frame> {
+  claim every frame in result { is_candidate(frame, extent, request) }
+  claim every across: Int, down: Int {
+    if request.allows(across, down) { has_counts(result, across, down) }
+  }
+
+  var frames = List<Frame>()
+  for across in (request.across else 2)..(request.across else 200) + 1 {
+    invariant every a: Int, d: Int {
+      if request.allows(a, d) and a < across { has_counts(frames, a, d) }
+    }
+
+    for down in (request.down else 2)..(request.down else 200) + 1 {
+      invariant every a: Int, d: Int {
+        if request.allows(a, d) and (a < across or (a == across and d < down)) {
+          has_counts(frames, a, d)
+        }
+      }
+
+      frames.push(candidate(extent, request, across, down))
+    }
+  }
+
+  frames
+}
+
 // Says whether two opposite sides keep to the slack and the band. To avoid dividing, each length is
 // that of both sides together, times the scale's `art`.
 fn Frame.fits_along(self, edge: Distance, span: Span) -> Bool {
@@ -80,6 +112,8 @@ fn Frame.fits_along(self, edge: Distance, span: Span) -> Bool {
 }
 
 fn Frame.fits(self) -> Bool {
+  claim result == keeps_to_band_and_slack(self)
+
   @fits_along(@sheet.width, @wide) and @fits_along(@sheet.height, @high)
 }
 
@@ -89,20 +123,41 @@ fn Frame.is_better_than(self, other: Frame) -> Bool {
   other.scale.is_below(@scale) or (not @scale.is_below(other.scale) and @copies() > other.copies())
 }
 
-// Of the frames that fit, the one with the widest beams, and on a tie the most copies.
-pub fn choose(motif: Network, request: Request) -> Frame? {
-  extent = Extent.of(motif.points().keys())
-  var best: Frame? = none
-  for across in (request.across else 2)..=(request.across else 200) {
-    for down in (request.down else 2)..=(request.down else 200) {
-      frame = candidate(extent, request, across, down)
-      if not frame.fits() { continue }
-      if best is some(so_far) and not frame.is_better_than(so_far) { continue }
+fn best_of(frames: [Frame]) -> Frame? {
+  claim if result is some(frame) {
+    frames.has(frame) and every other in frames { is_as_good(frame, other) }
+  } else {
+    frames.is_empty()
+  }
+
+  var best = try frames.first()
+  for i, frame in frames {
+    invariant frames.has(best) and every other in frames[..i] { is_as_good(best, other) }
+
+    if frame.is_better_than(best) {
+      prove every other in frames[..i] { is_as_good(frame, other) } by {
+        ranks_chain(frame, best, other)
+      }
+
       best = frame
     }
   }
 
   best
+}
+
+// Of the frames that fit, the one with the widest beams, and on a tie the most copies.
+pub fn choose(motif: Network, request: Request) -> Frame? {
+  claim if result is some(frame) {
+    is_candidate(frame, Extent.of(motif.points().keys()), request)
+      and keeps_to_band_and_slack(frame)
+  }
+
+  claim every other in candidates(Extent.of(motif.points().keys()), request) {
+    if keeps_to_band_and_slack(other) { result is some(frame) and is_as_good(frame, other) }
+  }
+
+  best_of(candidates(Extent.of(motif.points().keys()), request).filter(frame => frame.fits()))
 }
 
 // How many beam widths a length on the sheet is.
@@ -115,12 +170,19 @@ pub type Tenths = Decimal(1)
 
 // The width of a beam in millimeters, to the nearest hundredth.
 pub fn Frame.beam_width(self) -> Hundredths {
+  claim (100 * result.units - 50) * @scale.art <= beam_width * @scale.paper
+  claim beam_width * @scale.paper < (100 * result.units + 50) * @scale.art
+
   count = (i128(beam_width) * @scale.paper).div_round(100 * @scale.art, :half_up) else never
   Hundredths.units(Int(count))
 }
 
 // The length between two opposite sides in millimeters, rounded down.
 fn Frame.clear_length(self, span: Span) -> Tenths {
+  // It never reaches into the frame, and a tenth more would.
+  claim 1000 * result.units * @scale.art <= (span.whole - 2 * span.side) * @scale.paper
+  claim (span.whole - 2 * span.side) * @scale.paper < 1000 * (result.units + 1) * @scale.art
+
   Tenths.units(Int(((span.whole - 2 * span.side) * @scale.paper).floor_div(1000 * @scale.art)))
 }
 

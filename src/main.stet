@@ -184,6 +184,15 @@ spec fn is_count_kept(options: Options, given: Copies?, used: Int) -> Bool {
   if given is some(count) { used == count } else { options.paper is not none or used == 1 }
 }
 
+spec fn is_asked_for(request: Request, options: Options) -> Bool {
+  options.paper is some(format)
+    and format.sheet(options.margin, options.band, options.slack) == request.sheet
+    and request.across == options.across
+    and request.down == options.down
+    and request.gap == options.gap
+    and request.pitch == options.length
+}
+
 fn run(options: Options) {
   // The design is the border that was asked for, and a generated motif has the symmetry asked for.
   claim before border.repeat(motif, layout) {
@@ -192,6 +201,26 @@ fn run(options: Options) {
       and layout.gap == options.gap
       and if options.command is :generate(wanted) { plane.is_symmetric(motif, 6 / wanted.symmetry) }
   }
+
+  // On a sheet, that border is the frame that was chosen for its motif, and so are the picture and
+  // the sizes that are printed.
+  claim before border.repeat(motif, layout) {
+    options.paper is none or any fitting.choose(measured, request) returned some(frame) {
+      identical(measured, motif) and is_asked_for(request, options) and layout == frame.layout
+    }
+  }
+
+  claim fitting.choose.calls.size <= 1
+  claim before poster.draw(_, _, frame) {
+    last fitting.choose returned some(chosen) and frame == chosen
+  }
+
+  claim before Frame.summary(frame) {
+    last fitting.choose returned some(chosen) and frame == chosen
+  }
+
+  // A run that has no frame for its sheet makes no folder, and so it saves nothing.
+  claim before io.make_folders(_) { options.paper is none or fitting.choose returned some(_) }
 
   claim before key.draw(subject, _, _) {
     subject.pitch == options.length
