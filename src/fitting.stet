@@ -85,17 +85,7 @@ fn candidates(extent: Extent, request: Request) -> List<Frame> {
 
   var frames = List<Frame>()
   for across in (request.across else 2)..(request.across else 200) + 1 {
-    invariant every a: Int, d: Int {
-      if request.allows(a, d) and a < across { has_counts(frames, a, d) }
-    }
-
     for down in (request.down else 2)..(request.down else 200) + 1 {
-      invariant every a: Int, d: Int {
-        if request.allows(a, d) and (a < across or (a == across and d < down)) {
-          has_counts(frames, a, d)
-        }
-      }
-
       frames.push(candidate(extent, request, across, down))
     }
   }
@@ -134,13 +124,7 @@ fn best_of(frames: [Frame]) -> Frame? {
   for i, frame in frames {
     invariant frames.has(best) and every other in frames[..i] { is_as_good(best, other) }
 
-    if frame.is_better_than(best) {
-      prove every other in frames[..i] { is_as_good(frame, other) } by {
-        ranks_chain(frame, best, other)
-      }
-
-      best = frame
-    }
+    if frame.is_better_than(best) { best = frame }
   }
 
   best

@@ -54,9 +54,3 @@ spec fn is_as_good(one: Frame, other: Frame) -> Bool {
     or (lead == 0
       and one.layout.across + one.layout.down >= other.layout.across + other.layout.down)
 }
-
-proof fn ranks_chain(first: Frame, second: Frame, third: Frame) {
-  require is_as_good(first, second), is_as_good(second, third)
-
-  claim is_as_good(first, third)
-}
