@@ -31,6 +31,19 @@ done
 cmp first/ornament.svg second/ornament.svg
 cmp first/key.svg second/key.svg
 
+# The most copies on the largest sheet have the key that they'd have without it.
+largest='generate --seed 5 --symmetry 6 --across 200 --down 200'
+expect_exit 0 "$PROGRAM" $largest -o pixels
+expect_exit 0 "$PROGRAM" $largest --paper 10000x10000 --band 3000 --slack 3000 -o sheet
+expect_text out 'Sheet 10000 x 10000 mm: 200 across, 200 down, beams 1.20 mm wide.'
+expect_text sheet/ornament.svg 'width="10000mm" height="10000mm"'
+cmp pixels/key.svg sheet/key.svg
+
+# Frames that are far too large to build are still measured, and refused.
+expect_exit 2 "$PROGRAM" draw triangle.txt --gap 1000000 --length 1000000 --paper 10000x30 -o unmade
+expect_text err '--band or --slack'
+test ! -e unmade
+
 expect_exit 0 "$PROGRAM" generate --radius 100 -o wide
 expect_text out 'Impossible: found'
 
