@@ -55,7 +55,6 @@ None.
 - A length in millimeters is plain digits, with or without a point and one more digit. So `.5`,
   `10.50` and `1e2` are refused. So are `a4` and `594X420`.
 - The default band and slack aren't rounded, so on A1 they're 74.25 and 5.94 mm.
-- A frame that's exactly at its band or its slack fits. No frame has exactly a sheet's proportions,
-  so `--slack` can't be 0.
+- A frame that's exactly at its band or its slack fits.
 - A beam width that's halfway between two hundredths is rounded up.
 - A sheet's options are checked before the drawing is read, so if both are wrong, the run exits 2.
