@@ -30,3 +30,8 @@ test "it's as exact on the largest sheet and on a tiny one, and for a single bea
   request = Request { ..request_for(size, "0", band, band), gap: each(0, 1), pitch: each(3, 4) }
   check_poster(motif, request, fitting.choose(motif, request) else panic("a frame fits"))
 }
+
+test "a beam may slant past a corner of the clear area" {
+  (motif, request) = (samples.scribble(199), samples.random_request(199, 1, 3))
+  check_poster(motif, request, fitting.choose(motif, request) else panic("a frame fits"))
+}

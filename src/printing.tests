@@ -56,20 +56,37 @@ pub fn check_sheet(image: Str, printed: Str, sheet: Sheet) {
   expect_empty(shapes, ink, inside.shifted(-F64(sheet.band), -F64(sheet.band)))
 }
 
-// Nothing is painted in the centered rectangle that has this corner. Each line lies wholly beyond
-// one of its sides, and no tone lies under the whole of it.
+// Says whether a line stays at least `room` away from the centered rectangle that has this corner.
+// It may lie beyond one of the sides, or pass a corner on the slant.
+fn misses(a: Spot, b: Spot, corner: Spot, room: F64) -> Bool {
+  (x, y) = (corner.x + room, corner.y + room)
+  if min(a.x, b.x) > x or max(a.x, b.x) < -x or min(a.y, b.y) > y or max(a.y, b.y) < -y {
+    return true
+  }
+
+  (run, rise) = ((b.x - a.x).abs(), (b.y - a.y).abs())
+  (a.x * b.y - a.y * b.x).abs() > corner.x * rise + corner.y * run + room * run.hypot(rise)
+}
+
+// Nothing is painted in that rectangle: no line touches it, and no tone lies under the whole of it.
 fn expect_empty(shapes: [List<Spot>], ink: F64, corner: Spot) {
-  (x, y) = (corner.x + ink - tolerance, corner.y + ink - tolerance)
   var turns = 0
   for corners in shapes {
     for i, a in corners {
       b = corners[(i + 1) % corners.size]
-      expect min(a.x, b.x) > x or max(a.x, b.x) < -x or min(a.y, b.y) > y or max(a.y, b.y) < -y
-      if a.x > x and (a.y < 0.0) != (b.y < 0.0) {
+      expect misses(a, b, corner, ink - tolerance)
+      if (a.y < 0.0) != (b.y < 0.0) and a.x - (b.x - a.x) * a.y / (b.y - a.y) > 0.0 {
         turns += if b.y < a.y { 1 } else { -1 }
       }
     }
   }
 
   expect turns == 0
+}
+
+test "a slanting line may pass a corner, but not cut it or ink it" {
+  (a, b) = (Spot { x: 0.0, y: 4.0 }, Spot { x: 4.0, y: 0.0 })
+  expect misses(a, b, Spot { x: 1.0, y: 2.0 }, 0.7)
+  expect not misses(a, b, Spot { x: 1.0, y: 2.0 }, 0.71)
+  expect not misses(a, b, Spot { x: 2.1, y: 2.0 }, 0.0)
 }
