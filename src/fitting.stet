@@ -7,9 +7,9 @@ part proofs/fitting
 import ./border { Layout }
 import ./grid { Extent }
 import ./network { Network }
+import ./ornament
 import ./paper { Distance, Sheet }
 import ./picture { Pitch }
-import ./ornament
 import ./svg
 
 const beam_width = 1_000_000_000_000
@@ -77,6 +77,7 @@ fn candidate(extent: Extent, request: Request, across: Count, down: Count) -> Fr
   }
 }
 
+// A frame for each pair of counts that the request allows.
 fn candidates(extent: Extent, request: Request) -> List<Frame> {
   claim every frame in result { is_candidate(frame, extent, request) }
   claim every across: Int, down: Int {

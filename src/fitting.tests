@@ -1,4 +1,3 @@
-import arrays
 import ./drawing
 import ./reading
 import ./samples { SmallGap, SmallPitch, random_request, request_for }
@@ -59,7 +58,7 @@ fn inked_size(design: Network, pitch: Pitch) -> [F64; 2] {
   [bounds.width / 10.0, bounds.height / 10.0]
 }
 
-data Modeled { across: Int, down: Int, beam: F64, clear: [F64; 2] }
+data Modeled { across: Int, down: Int, beam: F64, clear: List<F64> }
 
 // The ticket's rule, in plain millimeters. Its sizes come from pictures of a motif and a frame.
 fn model_choice(motif: Network, request: Request) -> Modeled? {
@@ -77,14 +76,14 @@ fn model_choice(motif: Network, request: Request) -> Modeled? {
         one[1] + F64(down - 1) * (two[1] - one[1]),
       ]
       beam = min((edges[0] - 2.0 * margin) / size[0], (edges[1] - 2.0 * margin) / size[1])
-      outer = arrays.map([0, 1], i => (edges[i] - beam * size[i]) / 2.0)
-      inner = arrays.map([0, 1], i => outer[i] + beam * one[i])
+      outer = [0, 1].map(i => (edges[i] - beam * size[i]) / 2.0)
+      inner = [0, 1].map(i => outer[i] + beam * one[i])
       if outer.all(at => at <= margin + slack) and inner.all(at => at <= margin + band + 1e-9) {
         fitting.push(Modeled {
           across,
           down,
           beam,
-          clear: arrays.map([0, 1], i => edges[i] - 2.0 * inner[i]),
+          clear: [0, 1].map(i => edges[i] - 2.0 * inner[i]),
         })
       }
     }
