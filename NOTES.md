@@ -16,10 +16,13 @@ None.
    until the output folder has been made. Then a new `-o a/b` may leave an empty `a`.
 8. Every triangle of joined beams in my design is traced on the key, and counted once.
 9. On a sheet, nothing is painted in my margin or in the clear area that I'm told of, and the frame
-   keeps to my band and slack. The picture prints at true size, to within 0.05 mm.
+   keeps to my band and slack, however wide the ink is. The picture prints at true size, to within
+   0.05 mm.
 10. The verdict and the key are about the very frame that's on my sheet.
 11. A run that's refused over its sheet makes no folder, saves no drawing, and leaves an earlier
     ornament and key alone.
+12. With `--ink-width`, every edge on my sheet prints at the width that I gave, to within 0.005 mm,
+    and is never wider than a quarter of a beam.
 
 ## Other rules
 - The spec's "bridge" has two kinds: an *overpass* is a beam that passes over another, and a
@@ -53,8 +56,14 @@ None.
 - `--drawing` also refuses a folder, a device such as /dev/stdout, and a link that leads to no file.
 - Runs into one folder take turns.
 - A length in millimeters is plain digits, with or without a point and one more digit. So `.5`,
-  `10.50` and `1e2` are refused. So are `a4` and `594X420`.
+  `10.50` and `1e2` are refused. So are `a4` and `594X420`. An ink width may have two digits after
+  the point, so `0.50` is allowed, and `0.500` isn't.
 - The default band and slack aren't rounded, so on A1 they're 74.25 and 5.94 mm.
 - A frame that's exactly at its band or its slack fits.
 - A beam width that's halfway between two hundredths is rounded up.
+- A frame is measured with the ink that it's printed in. So `--ink-width` can change the beams'
+  width, the clear area and the counts that are chosen, and whether any frame fits.
+- Ink that's exactly a quarter of a beam is allowed.
+- If no frame fits a run that has `--ink-width`, the message names it, with `--band` and `--slack`.
 - A sheet's options are checked before the drawing is read, so if both are wrong, the run exits 2.
+  But it takes a drawing to tell whether a frame fits, and how wide its beams are.
