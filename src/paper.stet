@@ -4,11 +4,14 @@
 pub type Millimeters = Decimal(4)
 pub type Distance = Millimeters where 0 <= it <= 10_000
 
-// Reads digits with one decimal at most. Decimal's own reader would also take "1e2" or "10.50".
-fn read_distance(text: Str) -> Distance? {
-  (whole, tenths) = text.cut('.')
+// Reads digits with only so many decimals. Decimal's own reader would also take "1e2" or "10.50".
+fn read_distance(text: Str, max_decimals: Int = 1) -> Distance? {
+  (whole, decimals) = text.cut('.')
   if whole.parse_digits(10) is none { return none }
-  if tenths is some(digit) and (digit.size != 1 or not digit[0].is_digit()) { return none }
+  if decimals is some(digits) and (digits.size > max_decimals or digits.parse_digits(10) is none) {
+    return none
+  }
+
   Distance.of(try Millimeters.read(text))
 }
 
@@ -40,6 +43,22 @@ pub Measure is FromText {
   fn read(text: Str) -> Measure? {
     length = try read_distance(text)
     if length > 0 { Measure { length } } else { none }
+  }
+}
+
+// The value of --ink-width.
+pub data InkWidth { length: Distance } where 0.05 <= length <= 5
+
+pub InkWidth is Shown {
+  fn text(self) -> Text { shortest_text(@length) }
+}
+
+pub InkWidth is FromText {
+  misfit = "must be from 0.05 to 5 mm, with two decimals at most"
+
+  fn read(text: Str) -> InkWidth? {
+    length = try read_distance(text, max_decimals: 2)
+    if 0.05 <= length <= 5 { InkWidth { length } } else { none }
   }
 }
 

@@ -52,6 +52,22 @@ test "anything else is refused, wherever a length goes" {
   expect Format.read("{text}x5") is none and Format.read("5x{text}") is none
 }
 
+test "an ink width goes from 0.05 to 5, and is read exactly" {
+  for hundredths in 0..=600 {
+    width = InkWidth.read("{hundredths / 100}.{(hundredths % 100).zero_pad(2)}")
+    expect (width is not none) == (5 <= hundredths <= 500)
+    if width is some(ink) { expect ink.length * 100 == Millimeters(hundredths) }
+  }
+
+  text = each("0.05", "0.5", "1", "5")
+  expect InkWidth.read(text)?.text() == text
+}
+
+test "an ink width is plain digits, with two decimals at most" {
+  text = each("", "0.355", "0.350", ".35", "1.", "1.+5", "1.e0", "-1", "+1", "1e0", "0,35", "1mm")
+  expect InkWidth.read(text) is none
+}
+
 test "the default band and slack are exact shares of the shorter side" {
   expect sheet_of("A1") == Sheet { width: 594, height: 841, margin: 10, band: 74.25, slack: 5.94 }
   expect sheet_of("279.4x215.9")
