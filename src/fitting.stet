@@ -2,6 +2,9 @@
 //
 // Ties are common, and a frame can be exactly at its band, so nothing here is compared as a float.
 // Lengths in the ornament are whole numbers of a tiny unit, and only a row's height is rounded.
+//
+// A frame is measured to the outer edge of its ink. The usual ink is scaled with the beams, so it's
+// part of the ornament's size. Ink whose width was given isn't, so it comes off the sheet's room.
 part proofs/fitting
 
 import ./border { Layout }
@@ -15,7 +18,7 @@ import ./svg
 const beam_width = 1_000_000_000_000
 const column_width = beam_width / 2
 const row_height = units_of(0.75.sqrt())
-const ink_width = units_of(ornament.ink_width / svg.cube_edge)
+const usual_ink = units_of(ornament.ink_width / svg.cube_edge)
 
 fn units_of(beams: F64) -> Int {
   (beams * F64(beam_width)).round().to_int() else panic("it's less than a beam's width")
@@ -27,17 +30,19 @@ pub type Count = Int where 2 <= it <= 200
 pub data Request { sheet: Sheet, across: Count?, down: Count?, gap: Int, pitch: Pitch }
   where gap >= 0
 
-// A frame's size in one direction, to the outer edge of its ink.
+// A frame's size in one direction, with any ink that's scaled.
 pub data Span {
   whole: i128,
   side: i128,  // the thickness of the side at each end
 } where 0 < side <= whole
 
 // The frame's width and its height. A joint's cube reaches two columns and a row from its middle.
-fn spans(extent: Extent, layout: Layout, pitch: Pitch) -> (Span, Span) {
+fn spans(extent: Extent, layout: Layout, request: Request) -> (Span, Span) {
+  pitch = request.pitch
+  scaled_ink = if request.sheet.ink_width is none { usual_ink } else { 0 }
   (rightward, downward) = border.periods(extent, layout.gap)
-  width = (i128(extent.right - extent.left) * pitch + 4) * column_width + ink_width
-  height = (i128(extent.bottom - extent.top) * pitch + 2) * row_height + ink_width
+  width = (i128(extent.right - extent.left) * pitch + 4) * column_width + scaled_ink
+  height = (i128(extent.bottom - extent.top) * pitch + 2) * row_height + scaled_ink
   to_last_across = i128(layout.across - 1) * rightward.column() * pitch * column_width
   to_last_down = i128(layout.down - 1) * downward.row() * pitch * row_height
   (
@@ -54,18 +59,21 @@ fn Scale.is_below(self, other: Scale) -> Bool { @paper * other.art < other.paper
 // A frame that's centered on a sheet.
 pub data Frame { sheet: Sheet, layout: Layout, wide: Span, high: Span, scale: Scale }
 
-// The length between the margins, along an edge of the sheet.
-fn room(sheet: Sheet, edge: Distance) -> Int { (edge - sheet.margin * 2).units }
+// What ink that isn't scaled adds to a frame, or to one of its sides: half a line at each end.
+fn fixed_ink(sheet: Sheet) -> Int { (sheet.ink_width?.length else 0).units }
+
+// The length that's left for a span between the margins, along an edge of the sheet.
+fn room(sheet: Sheet, edge: Distance) -> Int { (edge - sheet.margin * 2).units - fixed_ink(sheet) }
 
 // The frame with these counts, as large as the margin allows.
 fn candidate(extent: Extent, request: Request, across: Count, down: Count) -> Frame {
   claim result.sheet == request.sheet and result.layout == Layout { across, down, gap: request.gap }
-  claim (result.wide, result.high) == spans(extent, result.layout, request.pitch)
+  claim (result.wide, result.high) == spans(extent, result.layout, request)
   claim fills_margin(result)
 
   sheet = request.sheet
   layout = Layout { across, down, gap: request.gap }
-  (wide, high) = spans(extent, layout, request.pitch)
+  (wide, high) = spans(extent, layout, request)
   by_width = Scale { paper: room(sheet, sheet.width), art: wide.whole }
   by_height = Scale { paper: room(sheet, sheet.height), art: high.whole }
   Frame {
@@ -98,7 +106,7 @@ fn candidates(extent: Extent, request: Request) -> List<Frame> {
 // that of both sides together, times the scale's `art`.
 fn Frame.fits_along(self, edge: Distance, span: Span) -> Bool {
   shortfall = room(@sheet, edge) * @scale.art - span.whole * @scale.paper
-  reach = shortfall + 2 * span.side * @scale.paper
+  reach = shortfall + 2 * (span.side * @scale.paper + fixed_ink(@sheet) * @scale.art)
   shortfall <= 2 * @sheet.slack.units * @scale.art and reach <= 2 * @sheet.band.units * @scale.art
 }
 
@@ -165,10 +173,11 @@ pub fn Frame.beam_width(self) -> Hundredths {
 // The length between two opposite sides in millimeters, rounded down.
 fn Frame.clear_length(self, span: Span) -> Tenths {
   // It never reaches into the frame, and a tenth more would.
-  claim 1000 * result.units * @scale.art <= (span.whole - 2 * span.side) * @scale.paper
-  claim (span.whole - 2 * span.side) * @scale.paper < 1000 * (result.units + 1) * @scale.art
+  claim 1000 * result.units * @scale.art <= between_sides(self, span)
+  claim between_sides(self, span) < 1000 * (result.units + 1) * @scale.art
 
-  Tenths.units(Int(((span.whole - 2 * span.side) * @scale.paper).floor_div(1000 * @scale.art)))
+  clear = (span.whole - 2 * span.side) * @scale.paper - fixed_ink(@sheet) * @scale.art
+  Tenths.units(Int(clear.floor_div(1000 * @scale.art)))
 }
 
 pub fn Frame.summary(self) -> Text {

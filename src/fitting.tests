@@ -1,6 +1,6 @@
 import ./drawing
 import ./reading
-import ./samples { SmallGap, SmallPitch, random_request, request_for }
+import ./samples { InkHundredths, SmallGap, SmallPitch, random_request, request_for, with_ink }
 import ./ornament
 import ./svg
 
@@ -27,6 +27,22 @@ test "a frame that's exactly at its band fits, and an exact clear area isn't rou
   expect two_across("240.6x250", "100.5") is none
 }
 
+// Without ink, that frame is 22 beams wide and its sides are 10 thick. So with 222 mm between the
+// margins and 2 mm of ink, a beam is just 10 mm wide, and the frame reaches just 102 mm inward.
+fn two_across_in_ink(band: Str, ink: Str) -> Frame? {
+  request = with_ink(request_for("242x250", band: band, slack: "70"), ink)
+  triangle_frame(Request { ..request, across: 2, down: 2 })
+}
+
+test "ink of a given width counts toward the margin, the band and the clear area" {
+  expect two_across_in_ink("102", "2")?.summary() == """
+    Sheet 242 x 250 mm: 2 across, 2 down, beams 10.00 mm wide.
+    Clear area 18.0 x 49.9 mm, centered.
+    """
+  expect two_across_in_ink("101.9", "2") is none
+  expect two_across_in_ink("102", "2.01") is none
+}
+
 test "of frames whose beams are as wide, the one with the most copies is taken" {
   request = Request { ..request_for("A2", band: "90", slack: "50"), across: 12 }
   [fewer, most] =
@@ -47,14 +63,17 @@ test "the counts go from 2 to 200" {
 test "the largest sheet, gap and length don't overflow" {
   request = Request { ..request_for("10000x10000", "0"), gap: 1_000_000, pitch: 1_000_000 }
   expect triangle_frame(request)?.layout == Layout { across: 7, down: 8, gap: 1_000_000 }
+  expect triangle_frame(with_ink(request, "5"))?.layout
+    == Layout { across: 7, down: 8, gap: 1_000_000 }
 }
 
-// The width and height of a design's ink in beam widths, as they're read from its picture.
-fn inked_size(design: Network, pitch: Pitch) -> [F64; 2] {
-  image = ornament.draw(picture.paint(design, pitch), ornament.Palette {}).document("")
+// The width and height of a design in beam widths, as they're read from its picture. They include
+// the ink, unless the sheet has a width of its own for that.
+fn drawn_size(design: Network, request: Request) -> [F64; 2] {
+  image = ornament.draw(picture.paint(design, request.pitch), ornament.Palette {}).document("")
   stroke = reading.numbers(reading.attribute(image, "stroke-width"))[0]
   ends = reading.inked(image).keys().flat_map(link => [link.from, link.to()]).map(svg.Spot.of)
-  bounds = svg.Bounds.around(ends, stroke / 2.0)
+  bounds = svg.Bounds.around(ends, if request.sheet.ink_width is none { stroke / 2.0 } else { 0.0 })
   [bounds.width / 10.0, bounds.height / 10.0]
 }
 
@@ -62,9 +81,10 @@ data Modeled { across: Int, down: Int, beam: F64, clear: List<F64> }
 
 // The ticket's rule, in plain millimeters. Its sizes come from pictures of a motif and a frame.
 fn model_choice(motif: Network, request: Request) -> Modeled? {
-  Request { sheet, gap, pitch, .. } = request
-  one = inked_size(motif, pitch)
-  two = inked_size(border.repeat(motif, Layout { across: 2, down: 2, gap }), pitch)
+  Request { sheet, gap, .. } = request
+  one = drawn_size(motif, request)
+  two = drawn_size(border.repeat(motif, Layout { across: 2, down: 2, gap }), request)
+  ink = F64(sheet.ink_width?.length else 0)
   edges = [F64(sheet.width), F64(sheet.height)]
   (margin, band, slack) = (F64(sheet.margin), F64(sheet.band), F64(sheet.slack))
   var fitting = List<Modeled>()
@@ -75,9 +95,10 @@ fn model_choice(motif: Network, request: Request) -> Modeled? {
         one[0] + F64(across - 1) * (two[0] - one[0]),
         one[1] + F64(down - 1) * (two[1] - one[1]),
       ]
-      beam = min((edges[0] - 2.0 * margin) / size[0], (edges[1] - 2.0 * margin) / size[1])
-      outer = [0, 1].map(i => (edges[i] - beam * size[i]) / 2.0)
-      inner = [0, 1].map(i => outer[i] + beam * one[i])
+      beam =
+        min((edges[0] - 2.0 * margin - ink) / size[0], (edges[1] - 2.0 * margin - ink) / size[1])
+      outer = [0, 1].map(i => (edges[i] - beam * size[i] - ink) / 2.0)
+      inner = [0, 1].map(i => outer[i] + beam * one[i] + ink)
       if outer.all(at => at <= margin + slack) and inner.all(at => at <= margin + band + 1e-9) {
         fitting.push(Modeled {
           across,
@@ -92,20 +113,32 @@ fn model_choice(motif: Network, request: Request) -> Modeled? {
   fitting.max_by(frame => (frame.beam, frame.across + frame.down))
 }
 
-test "the choice and its sizes are those of a plain model" (
-  seed: Int,
-  gap: SmallGap,
-  pitch: SmallPitch,
-) {
-  motif = samples.scribble(seed)
-  request = random_request(seed, gap, pitch)
+fn expect_modeled_choice(motif: Network, request: Request) {
   (chosen, modeled) = (choose(motif, request), model_choice(motif, request))
   expect chosen?.layout
-    == modeled.map(frame => Layout { across: frame.across, down: frame.down, gap })
+    == modeled.map(frame => Layout { across: frame.across, down: frame.down, gap: request.gap })
   if chosen is some(frame) and modeled is some(expected) {
     expect (F64(frame.beam_width()) - expected.beam).abs() <= 0.005 + 1e-9
     for i, span in [frame.wide, frame.high] {
       expect -1e-9 <= expected.clear[i] - F64(frame.clear_length(span)) < 0.1
     }
   }
+}
+
+test "the choice and its sizes are those of a plain model" (
+  seed: Int,
+  gap: SmallGap,
+  pitch: SmallPitch,
+) {
+  expect_modeled_choice(samples.scribble(seed), random_request(seed, gap, pitch))
+}
+
+test "so they are with ink of any width" (
+  seed: Int,
+  gap: SmallGap,
+  pitch: SmallPitch,
+  ink: InkHundredths,
+) {
+  request = with_ink(random_request(seed, gap, pitch), samples.ink_text(ink))
+  expect_modeled_choice(samples.scribble(seed), request)
 }

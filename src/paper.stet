@@ -92,10 +92,19 @@ pub Format is FromText {
 pub data Sheet {
   width: Distance,
   height: Distance,
-  margin: Distance,  // the blank edge all round
-  band: Distance,    // how far inward from the margin the frame may reach
-  slack: Distance,   // how far short of the margin the frame may stop
-} where (margin + band) * 2 < min(width, height)
+  margin: Distance,             // the blank edge all round
+  band: Distance,               // how far inward from the margin the frame may reach
+  slack: Distance,              // how far short of the margin the frame may stop
+  ink_width: InkWidth? = none,  // with none, the ink grows with the beams
+}
+  where (margin + band) * 2 < min(width, height)
+    and margin * 2 + (ink_width?.length else 0) < min(width, height)
+
+// There's no such sheet if the ink alone would fill it from margin to margin.
+pub fn Sheet.with_ink(self, ink_width: InkWidth?) -> Sheet? {
+  if @margin * 2 + (ink_width?.length else 0) >= min(@width, @height) { return none }
+  Sheet { ..self, ink_width }
+}
 
 // Fills in the defaults. There's no sheet if the margin and the band would leave it no middle.
 pub fn Format.sheet(self, margin: Margin?, band: Measure?, slack: Measure?) -> Sheet? {

@@ -76,6 +76,14 @@ test "the default band and slack are exact shares of the shorter side" {
     == Sheet { width: 594, height: 841, margin: 0, band: 30.5, slack: 7 }
 }
 
+test "ink has to be narrower than the room between the margins" {
+  sheet = sheet_of(each("25x300", "300x25"), band: "1") else panic("it has a middle")
+  expect sheet.with_ink(none) == sheet
+  expect sheet.with_ink(InkWidth.read("4.99"))
+    == Sheet { ..sheet, ink_width: InkWidth { length: 4.99 } }
+  expect sheet.with_ink(InkWidth.read("5")) is none
+}
+
 test "the margin and the band together stay under half of the shorter side" {
   size = each("200x300", "300x200")
   expect sheet_of(size, "20", "79.9") is not none and sheet_of(size, "20", "80") is none

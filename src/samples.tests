@@ -3,7 +3,7 @@ import random
 import ./fitting { Count, Request }
 import ./grid { Axis, Point }
 import ./network { Link, Network }
-import ./paper { Format, Margin, Measure, Millimeters, Sheet }
+import ./paper { Format, InkWidth, Margin, Measure, Millimeters, Sheet }
 
 pub const triangle: Str = embed "../examples/triangle.txt"
 pub const window: Str = embed "../examples/window.txt"
@@ -40,6 +40,17 @@ pub fn request_for(size: Str, margin: Str = "", band: Str = "", slack: Str = "")
   sheet = Format.read(size)?.sheet(Margin.read(margin), Measure.read(band), Measure.read(slack))
     else panic("not a sheet")
   Request { sheet, across: none, down: none, gap: 1, pitch: 4 }
+}
+
+pub fn with_ink(request: Request, width: Str) -> Request {
+  ink = InkWidth.read(width) else panic("not an ink width")
+  Request { ..request, sheet: request.sheet.with_ink(ink) else panic("it fills the sheet") }
+}
+
+pub type InkHundredths = Int where 5 <= it <= 500
+
+pub fn ink_text(hundredths: InkHundredths) -> Text {
+  "{hundredths / 100}.{(hundredths % 100).zero_pad(2)}"
 }
 
 // The lengths are in proportion to each other, so that a frame fits about as often as not.

@@ -4,13 +4,23 @@ part of fitting
 
 spec fn scaled(frame: Frame, distance: Distance) -> Int { 2 * frame.scale.art * distance.units }
 
+// How far ink of a given width spreads to each side of an edge. The usual ink is in the spans.
+spec fn spread(frame: Frame) -> Int {
+  if frame.sheet.ink_width is some(ink) { frame.scale.art * ink.length.units } else { 0 }
+}
+
 // Where the ink of a centered frame begins, and where it ends.
 spec fn outer_edge(frame: Frame, length: Distance, span: Span) -> Int {
-  length.units * frame.scale.art - span.whole * frame.scale.paper
+  length.units * frame.scale.art - span.whole * frame.scale.paper - spread(frame)
 }
 
 spec fn inner_edge(frame: Frame, length: Distance, span: Span) -> Int {
-  outer_edge(frame, length, span) + 2 * span.side * frame.scale.paper
+  outer_edge(frame, length, span) + 2 * span.side * frame.scale.paper + 2 * spread(frame)
+}
+
+// The distance from the inner edge of one side to that of the other, times `art` just once.
+spec fn between_sides(frame: Frame, span: Span) -> Int {
+  (span.whole - 2 * span.side) * frame.scale.paper - spread(frame)
 }
 
 // The frame touches the margin, and nowhere enters it.
@@ -39,7 +49,7 @@ spec fn is_candidate(frame: Frame, extent: Extent, request: Request) -> Bool {
   frame.sheet == request.sheet
     and frame.layout.gap == request.gap
     and request.allows(frame.layout.across, frame.layout.down)
-    and (frame.wide, frame.high) == spans(extent, frame.layout, request.pitch)
+    and (frame.wide, frame.high) == spans(extent, frame.layout, request)
     and fills_margin(frame)
 }
 
