@@ -12,7 +12,7 @@ import ./picture { Picture, Triangle }
 import ./space
 import ./svg { Bounds, Figure, Spot }
 
-// The width of a line of ink, in pixels. Half of it lies outside the edge that it marks.
+// The usual width of a line of ink, in pixels. Half of it lies outside the edge that it marks.
 pub const ink_width = 0.6
 
 pub data Palette {
@@ -163,7 +163,12 @@ fn edges(picture: Picture) -> List<[Point; 2]> {
   })
 }
 
-pub fn draw(picture: Picture, palette: Palette, places: svg.Places = 2) -> Figure {
+pub fn draw(
+  picture: Picture,
+  palette: Palette,
+  places: svg.Places = 2,
+  line_width: F64 = ink_width,
+) -> Figure {
   tones: List<Html> = Axis.all.map(face => {
     shapes = outlines(picture, face).map(corners => svg.polygon(corners.map(Spot.of), places))
     """
@@ -175,7 +180,7 @@ pub fn draw(picture: Picture, palette: Palette, places: svg.Places = 2) -> Figur
   lines = edges(picture).map(ends => ends.map(Spot.of))
   Figure {
     shapes: """
-      {tones}<path class="edges" fill="none" stroke="{palette.ink.text()}" stroke-width="{svg.number(ink_width)}" d="{lines.map(line => svg.polyline(line, places)).join("")}"/>
+      {tones}<path class="edges" fill="none" stroke="{palette.ink.text()}" stroke-width="{svg.number(line_width, places)}" d="{lines.map(line => svg.polyline(line, places)).join("")}"/>
       """,
     bounds: Bounds.around(lines.flat_map(line => line), svg.cube_edge),
   }

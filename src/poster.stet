@@ -10,7 +10,13 @@ const places = 6
 
 // The ornament keeps its own coordinates, and the view is widened to the edges of the sheet.
 pub fn draw(picture: Picture, palette: Palette, frame: Frame) -> Text {
-  art = ornament.draw(picture, palette, places)
+  line_width = if frame.sheet.ink_width is some(ink) {
+    frame.in_beams(ink.length) * svg.cube_edge
+  } else {
+    ornament.ink_width
+  }
+
+  art = ornament.draw(picture, palette, places, line_width)
   width = frame.in_beams(frame.sheet.width) * svg.cube_edge
   height = frame.in_beams(frame.sheet.height) * svg.cube_edge
   view = Bounds {

@@ -3,7 +3,7 @@ import ./paper { Sheet }
 import ./reading
 import ./svg { Spot }
 
-// The ticket allows 0.05 mm, but nothing should come near that.
+// NOTES.md allows 0.05 mm, and 0.005 mm for the ink's width, but nothing should come near that.
 const tolerance = 0.001
 
 fn millimeters(image: Str, name: Str) -> F64 {
@@ -42,7 +42,15 @@ pub fn check_sheet(image: Str, printed: Str, sheet: Sheet) {
     y: (spot.y - view.top) * scale - height / 2.0,
   }))
 
-  ink = scale * reading.numbers(reading.attribute(image, "stroke-width"))[0] / 2.0
+  // The ink has the width that was given, or else 6% of a beam's.
+  stroke = reading.numbers(reading.attribute(image, "stroke-width"))[0]
+  if sheet.ink_width is some(given) {
+    expect (scale * stroke - F64(given.length)).abs() < tolerance
+  } else {
+    expect stroke == 0.6
+  }
+
+  ink = scale * stroke / 2.0
   inked = svg.Bounds.around(shapes.flat_map(corners => corners), ink)
   expect (2.0 * inked.left + inked.width).abs() < tolerance
   expect (2.0 * inked.top + inked.height).abs() < tolerance
