@@ -226,7 +226,11 @@ pub fn check_key(key: Str, ornament: Str, design: Network, pitch: Pitch) -> Text
 
   expect_triangles_traced(design, traced)
   expect verdict.starts_with(
-    if traced.is_empty() { "Not impossible" } else { "Impossible: found {traced.size} loop" }
+    if traced.is_empty() {
+      "Not impossible"
+    } else {
+      "Impossible: found {traced.size.with_commas()} loop"
+    }
   )
   verdict
 }

@@ -124,6 +124,16 @@ test "a generated border's key traces an impossible loop on its beams" (
   })
 }
 
+test "a verdict of over a thousand loops agrees with its key" with scenarios {
+  with_tool(() => {
+    motif = rosette.generate(Recipe { seed: 7, symmetry: 6, radius: 8 })
+    design = border.repeat(motif, Layout { across: 4, down: 4, gap: 0 })
+    options = "--seed 7 --symmetry 6 --radius 8 --across 4 --down 4 --gap 0"
+    expect_run_makes("generate {options}", design, 4)
+    expect saved("a/key.svg").contains("found 1,020 loops")
+  })
+}
+
 test "bridges can make a border impossible, though its motif could be built" with scenarios {
   with_tool(() => {
     write_file("beam.txt", "o---o")
