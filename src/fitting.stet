@@ -158,6 +158,11 @@ pub fn Frame.in_beams(self, length: Distance) -> F64 {
   F64(length.units * @scale.art) / F64(i128(beam_width) * @scale.paper)
 }
 
+// Says whether ink of a given width is wider than a quarter of a beam. The usual ink never is.
+pub fn Frame.is_swamped(self) -> Bool {
+  4 * fixed_ink(@sheet) * @scale.art > i128(beam_width) * @scale.paper
+}
+
 pub type Hundredths = Decimal(2)
 pub type Tenths = Decimal(1)
 

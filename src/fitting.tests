@@ -43,6 +43,14 @@ test "ink of a given width counts toward the margin, the band and the clear area
   expect two_across_in_ink("102", "2.01") is none
 }
 
+test "ink may be a quarter of a beam's width before rounding, and no more" {
+  for (size, is_swamped) in [("242.5x250", false), ("242.4x250", true)] {
+    request = with_ink(request_for(size, band: "110", slack: "70"), "2.5")
+    frame = triangle_frame(Request { ..request, across: 2, down: 2 }) else panic("it fits")
+    expect frame.beam_width() == 10 and frame.is_swamped() == is_swamped
+  }
+}
+
 test "of frames whose beams are as wide, the one with the most copies is taken" {
   request = Request { ..request_for("A2", band: "90", slack: "50"), across: 12 }
   [fewer, most] =

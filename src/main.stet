@@ -8,7 +8,7 @@ import ./fitting { Count, Frame, Request }
 import ./key
 import ./network { Network, Step }
 import ./ornament { Palette }
-import ./paper { Format, Margin, Measure }
+import ./paper { Format, InkWidth, Margin, Measure }
 import ./picture
 import ./plane
 import ./poster
@@ -40,6 +40,8 @@ data Options {
   band: Measure?,
   // how far short of the margin it may stop (1/100 of the shorter side by default)
   slack: Measure?,
+  // how wide the edges print on the sheet, from 0.05 to 5 (6% of a beam's width by default)
+  ink_width: InkWidth?,
 }
 
 type Command =
@@ -61,7 +63,8 @@ Options is cli.Cli {
   paper as "--paper SIZE",
   margin as "--margin MM",
   band as "--band MM",
-  slack as "--slack MM"
+  slack as "--slack MM",
+  ink_width as "--ink-width MM"
 }
 
 fn Options.palette(self) -> Palette {
@@ -76,6 +79,9 @@ table Misfit | message: LogLine {
   bad_count  | "with --paper, --across and --down have to be from 2 to 200."
   no_middle  | "--margin and --band together have to be less than half of the sheet's shorter side."
   no_frame   | "no frame fits this sheet. Try a larger --band or --slack."
+  stray_ink  | "--ink-width can only be given with --paper."
+  ink_misfit | "no frame fits this sheet with this --ink-width. Try a larger --band or --slack."
+  wide_ink   | "--ink-width is more than a quarter of a beam's width. Try finer ink."
 }
 
 fn count_on_paper(given: Copies?) -> Count? {
@@ -87,16 +93,28 @@ fn count_on_paper(given: Copies?) -> Count? {
 fn Options.request(self) -> Request? {
   format = @paper else {
     if @margin is not none or @band is not none or @slack is not none { fail Misfit.no_paper }
+    if @ink_width is not none { fail Misfit.stray_ink }
     return none
   }
 
+  sheet = format.sheet(@margin, @band, @slack) else fail Misfit.no_middle
   Request {
-    sheet: format.sheet(@margin, @band, @slack) else fail Misfit.no_middle,
+    sheet: sheet.with_ink(@ink_width) else fail Misfit.wide_ink,
     across: count_on_paper(@across),
     down: count_on_paper(@down),
     gap: @gap,
     pitch: @length,
   }
+}
+
+// The chosen frame has the widest beams that fit, so if the ink swamps it, no other would do.
+fn frame_for(motif: Network, request: Request) -> Frame {
+  frame = fitting.choose(motif, request) else {
+    fail if request.sheet.ink_width is none { Misfit.no_frame } else { Misfit.ink_misfit }
+  }
+
+  if frame.is_swamped() { fail Misfit.wide_ink }
+  frame
 }
 
 fn motif_for(command: Command) -> Network {
@@ -186,7 +204,9 @@ spec fn is_count_kept(options: Options, given: Copies?, used: Int) -> Bool {
 
 spec fn is_asked_for(request: Request, options: Options) -> Bool {
   options.paper is some(format)
-    and format.sheet(options.margin, options.band, options.slack) == request.sheet
+    and format.sheet(options.margin, options.band, options.slack)
+      == paper.Sheet { ..request.sheet, ink_width: none }
+    and request.sheet.ink_width == options.ink_width
     and request.across == options.across
     and request.down == options.down
     and request.gap == options.gap
@@ -280,11 +300,7 @@ fn run(options: Options) {
 
   request = options.request()
   motif = motif_for(options.command)
-  frame: Frame? = if request is some(wanted) {
-    fitting.choose(motif, wanted) else fail Misfit.no_frame
-  } else {
-    none
-  }
+  frame: Frame? = if request is some(wanted) { frame_for(motif, wanted) } else { none }
 
   _lock = if options.command is :generate(wanted) and wanted.drawing is some(file) {
     open_folder_with_drawing(options.out.path(), file, drawing.write(motif))

@@ -521,7 +521,7 @@ fn run_on_sheet(command: Str, sheet_options: Str, sheet: paper.Sheet, input: Str
   (image, plain_image) = (saved("art/ornament.svg"), saved("plain/ornament.svg"))
   printing.check_sheet(image, two_lines, sheet)
   expect reading.faces(image) == reading.faces(plain_image)
-  expect reading.inked(image) == reading.inked(plain_image)
+  expect reading.inked_at_any_width(image) == reading.inked(plain_image)
   expect reading.colors(image) == reading.colors(plain_image)
   outcome.stdout
 }
@@ -627,6 +627,72 @@ test "a frame that doesn't fit leaves no drawing behind" with scenarios {
   })
 }
 
+fn with_ink(sheet: paper.Sheet, length: paper.Distance) -> paper.Sheet {
+  paper.Sheet { ..sheet, ink_width: InkWidth { length } }
+}
+
+test "the artist chooses the width of the ink" with scenarios {
+  with_tool(() => {
+    sheet = paper.Sheet { width: 594, height: 841, margin: 10, band: 74.25, slack: 5.94 }
+    options = "--paper A1 --ink-width 0.35"
+    expect run_on_sheet("draw -", options, with_ink(sheet, 0.35), samples.triangle) == """
+      Sheet 594 x 841 mm: 8 across, 10 down, beams 6.10 mm wide.
+      Clear area 451.2 x 707.8 mm, centered.
+      Impossible: found 51 loops that can't close in space.
+      Loop 1, in 50 places: +2x +2y +2z = (2, 2, 2)
+      Loop 2, in 1 place: +2y -2z +2y -2z +2y -2z +2y -2z +2y -2z +2y -2z +2y -2z +2y -2z +2y -2z +19x -2y +2z -2y +2z -2y +2z -2y +2z -2y +2z -2y +2z -2y +2z -2y +2z -2y +2z -1x +2y +2z -1x +2y +2z -1x +2y +2z -1x +2y +2z -1x +2y +2z -1x +2y +2z -1x = (12, 12, 12)
+
+      """
+  })
+}
+
+test "ink of a given width keeps its color" with scenarios {
+  with_tool(() => {
+    sheet = paper.Sheet { width: 594, height: 420, margin: 15, band: 80, slack: 4.2 }
+    options = "--paper 594x420 --margin 15 --band 80 --ink-width 0.22"
+    expect run_on_sheet("draw - --ink black", options, with_ink(sheet, 0.22), samples.star) == """
+      Sheet 594 x 420 mm: 9 across, 5 down, beams 3.95 mm wide.
+      Clear area 449.8 x 266.4 mm, centered.
+      Impossible: found 48 loops that can't close in space.
+      Loop 1, in 48 places: +3x +3y +3z = (3, 3, 3)
+
+      """
+    expect reading.colors(saved("art/ornament.svg"))[3] == "#000000"
+  })
+}
+
+test "a generated motif takes an ink width too" with scenarios {
+  with_tool(() => {
+    sheet = paper.Sheet { width: 420, height: 594, margin: 10, band: 52.5, slack: 4.2 }
+    recipe = "generate --seed 3 --symmetry 6 --radius 3 --length 3"
+    expect run_on_sheet(recipe, "--paper A2 --ink-width 0.25", with_ink(sheet, 0.25)) == """
+      Sheet 420 x 594 mm: 8 across, 9 down, beams 4.19 mm wide.
+      Clear area 305.8 x 471.8 mm, centered.
+      Impossible: found 240 loops that can't close in space.
+      Loop 1, in 180 places: +1y +1x +1z = (1, 1, 1)
+      Loop 2, in 60 places: +3y +3x +3z = (3, 3, 3)
+
+      """
+  })
+}
+
+test "bold or fine, the ink just touches the margin, and the sizes allow for it" with scenarios {
+  with_tool(() => {
+    sheet = paper.Sheet { width: 594, height: 841, margin: 0, band: 74.25, slack: 5.94 }
+    ink = each<paper.Distance>(0.05, 1.5)
+    options = "--paper A1 --margin 0 --ink-width {paper.shortest_text(ink)}"
+    _ = run_on_sheet("draw triangle.txt", options, with_ink(sheet, ink))
+  })
+}
+
+test "ink that would swamp the tones leaves no drawing behind" with scenarios {
+  with_tool(() => {
+    recipe = "generate --seed 3 --symmetry 6 --radius 3 --paper A4 --drawing motif.txt -o art"
+    expect_refusal("{recipe} --ink-width 1", "--ink-width", "quarter")
+    expect_refusal("draw motif.txt -o art", "motif.txt", "no such file")
+  })
+}
+
 test "a run that's refused over its sheet says why, and leaves the disk as it was" with scenarios {
   with_tool(() => {
     expect run_command("draw triangle.txt -o earlier").exit_code == 0
@@ -648,6 +714,13 @@ test "a run that's refused over its sheet says why, and leaves the disk as it wa
       ("--margin 10", "--margin", "--paper"),
       ("--across 5 --down 7 --band 40", "--band", "--paper"),
       ("--slack 5", "--slack", "--paper"),
+      ("--across 5 --down 7 --ink-width 0.3", "--ink-width", "--paper"),
+      ("--paper A1 --ink-width 0.04", "--ink-width", "0.05 to 5"),
+      ("--paper A1 --ink-width 5.01", "--ink-width", "0.05 to 5"),
+      ("--paper A1 --ink-width 0.355", "--ink-width", "two decimals"),
+      ("--paper A4 --slack 20 --ink-width 2", "--ink-width", "quarter"),
+      ("--paper 3x3 --margin 0 --ink-width 3", "--ink-width", "quarter"),
+      ("--paper A4 --band 4 --ink-width 5", "--ink-width", "--band or --slack"),
     ] {
       for command in ["draw triangle.txt", "generate --radius 3 --drawing motif.txt"] {
         for folder in ["earlier", "new/and/deep"] {

@@ -138,12 +138,20 @@ pub fn shows(image: Str, design: Network, pitch: Pitch) -> Bool {
   faces(image) == Map.of_pairs(painted)
 }
 
-// The sides of small triangles that have a line of ink on them.
-pub fn inked(image: Str) -> Set<Link> {
+fn edge_path(image: Str) -> Str {
   [path] = paths(image, "edges") else panic("there's one path for the edges")
-  expect 0.2 < numbers(attribute(path, "stroke-width"))[0] < 2.0
+  path
+}
+
+// The sides of small triangles that have a line of ink on them, of about the usual width.
+pub fn inked(image: Str) -> Set<Link> {
+  expect 0.2 < numbers(attribute(edge_path(image), "stroke-width"))[0] < 2.0
+  inked_at_any_width(image)
+}
+
+pub fn inked_at_any_width(image: Str) -> Set<Link> {
   var links = Set<Link>()
-  for line in attribute(path, "d").split('M').list()[1..] {
+  for line in attribute(edge_path(image), "d").split('M').list()[1..] {
     [from, to] = numbers(line).chunks(2).map(pair => point_at(Spot { x: pair[0], y: pair[1] }, 1))
       else panic("a line has two ends")
     (direction, length) = line_between(from, to)
