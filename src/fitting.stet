@@ -160,6 +160,8 @@ pub fn Frame.in_beams(self, length: Distance) -> F64 {
 
 // Says whether ink of a given width is wider than a quarter of a beam. The usual ink never is.
 pub fn Frame.is_swamped(self) -> Bool {
+  claim result == not leaves_tones(self)
+
   4 * fixed_ink(@sheet) * @scale.art > i128(beam_width) * @scale.paper
 }
 
@@ -177,9 +179,11 @@ pub fn Frame.beam_width(self) -> Hundredths {
 
 // The length between two opposite sides in millimeters, rounded down.
 fn Frame.clear_length(self, span: Span) -> Tenths {
-  // It never reaches into the frame, and a tenth more would.
-  claim 1000 * result.units * @scale.art <= between_sides(self, span)
-  claim between_sides(self, span) < 1000 * (result.units + 1) * @scale.art
+  // Centered on a sheet of any length, it never reaches into the frame's ink. A tenth more would.
+  claim every length: Distance {
+    inner_edge(self, length, span) <= (length.units - 1000 * result.units) * @scale.art
+      and (length.units - 1000 * (result.units + 1)) * @scale.art < inner_edge(self, length, span)
+  }
 
   clear = (span.whole - 2 * span.side) * @scale.paper - fixed_ink(@sheet) * @scale.art
   Tenths.units(Int(clear.floor_div(1000 * @scale.art)))

@@ -242,6 +242,12 @@ fn run(options: Options) {
   // A run that has no frame for its sheet makes no folder, and so it saves nothing.
   claim before io.make_folders(_) { options.paper is none or fitting.choose returned some(_) }
 
+  // Nor does one whose ink is wider than a quarter of a beam.
+  claim before io.make_folders(_) {
+    options.paper is none
+      or (last fitting.choose returned some(frame) and fitting.leaves_tones(frame))
+  }
+
   claim before key.draw(subject, _, _) {
     subject.pitch == options.length
       and last border.repeat returned design

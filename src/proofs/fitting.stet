@@ -18,11 +18,6 @@ spec fn inner_edge(frame: Frame, length: Distance, span: Span) -> Int {
   outer_edge(frame, length, span) + 2 * span.side * frame.scale.paper + 2 * spread(frame)
 }
 
-// The distance from the inner edge of one side to that of the other, times `art` just once.
-spec fn between_sides(frame: Frame, span: Span) -> Int {
-  (span.whole - 2 * span.side) * frame.scale.paper - spread(frame)
-}
-
 // The frame touches the margin, and nowhere enters it.
 spec fn fills_margin(frame: Frame) -> Bool {
   Frame { sheet, wide, high, .. } = frame
@@ -63,4 +58,9 @@ spec fn is_as_good(one: Frame, other: Frame) -> Bool {
   lead > 0
     or (lead == 0
       and one.layout.across + one.layout.down >= other.layout.across + other.layout.down)
+}
+
+// Four lines of ink side by side are no wider than a beam, before any rounding.
+pub spec fn leaves_tones(frame: Frame) -> Bool {
+  4 * spread(frame) <= beam_width * frame.scale.paper
 }
