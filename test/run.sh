@@ -39,9 +39,18 @@ expect_text out 'Sheet 10000 x 10000 mm: 200 across, 200 down, beams 1.20 mm wid
 expect_text sheet/ornament.svg 'width="10000mm" height="10000mm"'
 cmp pixels/key.svg sheet/key.svg
 
+# So they do in the boldest ink that they allow, which is just under 2.5 of a beam's 10 pixels.
+expect_exit 0 "$PROGRAM" $largest --paper 10000x10000 --band 3000 --slack 3000 \
+  --ink-width 0.3 -o bold
+expect_text bold/ornament.svg 'stroke-width="2.49'
+cmp pixels/key.svg bold/key.svg
+
 # Frames that are far too large to build are still measured, and refused.
 expect_exit 2 "$PROGRAM" draw triangle.txt --gap 1000000 --length 1000000 --paper 10000x30 -o unmade
 expect_text err '--band or --slack'
+expect_exit 2 "$PROGRAM" draw triangle.txt --gap 1000000 --length 1000000 --paper 10000x10000 \
+  --ink-width 5 -o unmade
+expect_text err 'a quarter of a beam'
 test ! -e unmade
 
 expect_exit 0 "$PROGRAM" generate --radius 100 -o wide
@@ -90,3 +99,4 @@ expect_text err 'no such file or folder'
 
 expect_exit 0 "$PROGRAM" --help
 expect_text out usage
+expect_text out '--ink-width MM'
