@@ -45,3 +45,41 @@ In a scratch copy, `stet prove` still passed with all of these slips at once:
 - the headline said "Not impossible" for an impossible design.
 
 The committed program has none of them. README.md now says that these jobs are only tested.
+
+## 2027-01-08, second review, at 9b3b5f2
+
+**One small bug was found.** It loses no data, and gives no wrong picture or verdict.
+
+### The bug: an output folder whose path ends in `/.` is refused
+- **Input:** `draw examples/triangle.txt -o art/.`, whether or not `art` is there already. A script
+  gets such a path from `-o "$PWD/$(dirname motif.txt)"`. `generate` does the same.
+- **Right answer:** exit 0, with both pictures in `art`. README.md says that a run writes them into
+  the folder that `-o` names, and this one can be written. `-o .`, `-o art/./` and `-o art/sub/..`
+  all work.
+- **What it did:** it exited 2 with no pictures, and left an empty `art` if there was none before.
+  The message names neither the folder nor the option:
+
+      beams: "(an invalid path, such as one with a name that's empty, . or .., or contains a slash)": the path or the operation is invalid
+
+### What was tried, on the built program
+The first review looked mostly at sheets and verdicts, so this one looked at the pictures.
+- 3,000 random drawings at lengths from 3 to 9, of which 1,340 were borders. Every small triangle's
+  face and every edge of ink agreed with a separately written ray tracer.
+- Their keys were read back, and the traces, counts and sums agreed with what was printed. For
+  2,682 of them every loop was listed, and no impossible opening or copy of a shape was unmarked.
+- 1,500 pairs of copies, whose bridges were all as short as could be. 1,500 generated motifs, read
+  back from ornament.svg, were each in one piece, symmetric and within their radius.
+- 23 spellings of colors, about 60 of paths and options, hard links, named pipes, a limit on file
+  size, closed or full streams, UTF-16, tabs, and the program's output given back to it.
+- Large runs: 4000 x 4000 took 8 s, `--radius 600` took 44 s and 0.9 GB, and the slowest, a dense
+  drawing 60 steps wide on A0, took 49 s. Counts near a million still haven't been built.
+
+### For the owner to decide
+No rule forbids these, but they could hurt a user. The first review's four are still open.
+
+1. **A poster's key can't be read without zooming in.** Its map is at most 800 pixels high, whatever
+   the frame. For `generate --paper A1`, the numbers on it are 1.5 pixels high, and the traces are
+   under a pixel wide. Should the key grow with the frame?
+2. **Tones for dark paper vanish on the key,** which is always white. With
+   `draw examples/triangle.txt --tones white white black --ink transparent`, one beam is missing from
+   the map and from the card, so the loop looks open "as drawn". Should the key keep its own colors?
