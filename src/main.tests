@@ -392,7 +392,7 @@ test "the least change to a drawing keeps it, however its path is spelled" with 
         original.replace(" ", "."),
       ),
     )
-    main_host().run_function(() => file_details.make_symlink("motif.txt", "link.txt"))
+    make_symlink("motif.txt", "link.txt")
     for path in ["motif.txt", "link.txt", "art/../motif.txt"] {
       expect_refusal("generate --radius 3 --drawing {path} -o art", path, "Delete it")
     }
@@ -402,7 +402,7 @@ test "the least change to a drawing keeps it, however its path is spelled" with 
 test "a folder, a device and a link to nothing are refused too" with scenarios {
   with_tool(() => {
     write_file("motifs/first.txt", my_edit)
-    main_host().run_function(() => file_details.make_symlink("motif.txt", "link.txt"))
+    make_symlink("motif.txt", "link.txt")
     for path in ["motifs", "/dev/null", "link.txt"] {
       expect_refusal("generate --drawing {path} -o art", path, "pick another name")
     }
@@ -489,6 +489,37 @@ test "a drawing may have any other name, and outlasts the run" with scenarios {
     for command in ["generate --radius 3 --drawing {file}", "draw {file}"] {
       expect run_command("{command} -o art").exit_code == 0 and saved(file) == small_drawing(1)
     }
+  })
+}
+
+fn make_symlink(target: Path, at: Path) {
+  main_host().run_function(() => file_details.make_symlink(target, at))
+}
+
+test "a picture isn't written through a link to the drawing" with scenarios {
+  with_tool(() => {
+    write_file("art/mine.txt", small_drawing(1))
+    make_symlink("mine.txt", "art/ornament.svg")
+    command = each("draw art/mine.txt", "generate --radius 3 --drawing art/mine.txt")
+    expect run_command("{command} -o art") == CommandResult {
+      exit_code: 2,
+      stderr: "beams: \"art/ornament.svg\" is a symbolic link. Remove it, or pick another output folder.\n",
+    }
+
+    expect saved("art/mine.txt") == small_drawing(1)
+  })
+}
+
+test "a picture doesn't replace a drawing that's named by a link to it" with scenarios {
+  with_tool(() => {
+    write_file("art/key.svg", my_edit)
+    make_symlink("art/key.svg", "mine.txt")
+    expect run_command("draw mine.txt -o art") == CommandResult {
+      exit_code: 2,
+      stderr: "beams: \"mine.txt\" is \"art/key.svg\" under another name. Move the drawing to a file of its own, or pick another output folder.\n",
+    }
+
+    expect saved("art/key.svg") == my_edit
   })
 }
 
