@@ -332,10 +332,19 @@ test "repeating a command doesn't destroy the edits to its drawing" with scenari
   })
 }
 
-data DiskContents { files: Map<Text, List<u8>>, folders: Map<Text, Bool> }
+data DiskContents {
+  files: Map<Text, List<u8>>,
+  folders: Map<Text, Bool>,
+  stats: Map<Text, io.Stat>,  // of each name that isn't a folder's, since `files` leaves out links
+}
 
 fn disk_contents() -> DiskContents {
-  main_host().edit_disk(disk => DiskContents { files: disk.files, folders: disk.folders })
+  entries = main_host().run_function(() => io.walk(".", _ => true))
+  stats = Map.of(
+    entries.filter(entry => entry.stat.kind is not :folder),
+    entry => (entry.name, entry.stat),
+  )
+  main_host().edit_disk(disk => DiskContents { files: disk.files, folders: disk.folders, stats })
 }
 
 // The run names the file or option and says what to do, and leaves the disk as it was.
@@ -520,6 +529,106 @@ test "a picture doesn't replace a drawing that's named by a link to it" with sce
     }
 
     expect saved("art/key.svg") == my_edit
+  })
+}
+
+fn make_hard_link(target: Path, at: Path) {
+  main_host().run_function(() => file_details.make_hard_link(target, at))
+}
+
+// Where a drawing is kept, and how the command line reaches it.
+table Home    | path: Literal {
+  outside     | "mine.txt"
+  inside      | "art/mine.txt"
+  other_key   | "other/key.svg"
+  as_ornament | "art/ornament.svg"
+  as_key      | "art/key.svg"
+}
+
+type Alias = symlink | two_symlinks | hard_link
+
+// What a run finds at a picture's name.
+type Occupant = nothing | file | hard_link | symlink(Target)
+
+table Target | path: Literal {
+  drawing    | "../named.txt"
+  neighbor   | "notes.txt"
+  key        | "key.svg"
+  outside    | "../star.txt"
+  folder     | "."
+  nowhere    | "missing.txt"
+}
+
+test "whatever links there are, a run is refused or changes only its own two files" (
+  home: Home,
+  alias: Alias,
+  at_ornament: Occupant,
+  at_key: Occupant,
+  is_generated: Bool,
+  is_folder_linked: Bool,
+) with scenarios {
+  with_tool(() => {
+    write_file("art/notes.txt", "Call the printer.")
+    write_file(home.path, small_drawing(1))
+    make_symlink("art", "linked")
+    make_symlink("{home.path}", "between.txt")
+    match alias {
+      :symlink => make_symlink("{home.path}", "named.txt")
+      :two_symlinks => make_symlink("between.txt", "named.txt")
+      :hard_link => make_hard_link("{home.path}", "named.txt")
+    }
+
+    out = if is_folder_linked { "linked" } else { "art" }
+    var culprits = List<Text>()
+    for (name, occupant) in [("ornament.svg", at_ornament), ("key.svg", at_key)] {
+      if home.path == "art/{name}" or occupant is :symlink(_) { culprits.push("{out}/{name}") }
+      if home.path == "art/{name}" { continue }
+      match occupant {
+        :nothing => {}
+        :file => write_file("art/{name}", small_drawing(1))
+        :hard_link => make_hard_link("art/notes.txt", "art/{name}")
+        :symlink(target) => make_symlink("{target.path}", "art/{name}")
+      }
+    }
+
+    command = if is_generated { "generate --radius 3 --drawing" } else { "draw" }
+    if culprits.first() is some(culprit) {
+      expect_refusal("{command} named.txt -o {out}", culprit, "pick another output folder")
+      return
+    }
+
+    before = disk_contents().stats
+    expect run_command("{command} named.txt -o {out}").exit_code == 0
+    changed = disk_contents().stats.filter((name, stat) => before.get(name) != stat)
+    expect changed.keys() == ["art/key.svg", "art/ornament.svg"]
+    expect changed.all((name, _) => saved(name).starts_with("<svg"))
+    expect main_host().run_function(() => io.read_text("named.txt")) == small_drawing(1)
+  })
+}
+
+test "a link that's made during a run isn't written through" with scenarios {
+  with_tool(() => {
+    write_file("art/mine.txt", my_edit)
+    (name, operation) = (each("ornament.svg", "key.svg"), each(1..=100))
+    (_, was_paused) = sim.pause_at_file_operation(
+      operation,
+      1m,
+      () => run_command("draw art/mine.txt -o art"),
+      _ => if read_file("art/{name}") is none { make_symlink("mine.txt", "art/{name}") },
+    )
+
+    if operation == 100 { expect was_paused is none }  // So no operation was left out.
+    expect saved("art/mine.txt") == my_edit
+  })
+}
+
+test "on a disk that ignores case, a picture doesn't replace Key.svg" with scenarios {
+  with_tool(() => {
+    main_host().edit_disk(disk => { disk.ignores_case = true })
+    outcome = run_command("generate --radius 3 --drawing art/Key.svg -o art")
+    expect outcome.exit_code == 2 and outcome.stderr.contains("under another name")
+    expect_refusal("draw art/Key.svg -o art", "art/Key.svg", "under another name")
+    expect saved("art/Key.svg") == small_drawing(1)
   })
 }
 
