@@ -12,8 +12,8 @@ None.
 5. A generated design always has an impossible loop, and the symmetry that I asked for.
 6. The same drawing, or the same seed, with the same options gives the same files.
 7. Saving a drawing never replaces a file that holds something else, and a run that's refused for a
-   drawing's file leaves my folders as they were. The one exception is a file that can't be seen
-   until the output folder has been made. Then a new `-o a/b` may leave an empty `a`.
+   drawing's file or a link leaves my folders as they were. The exception is a reason that can't be
+   seen until the run has made its folder or saved its drawing. README.md says what may then be left.
 8. Every triangle of joined beams in my design is traced on the key, and counted once.
 9. On a sheet, nothing is painted in my margin or in the clear area that I'm told of, and the frame
    keeps to my band and slack, however wide the ink is. The picture prints at true size, to within
@@ -23,6 +23,7 @@ None.
     ornament and key alone.
 12. With `--ink-width`, every edge on my sheet prints at the width that I gave, to within 0.005 mm,
     and is never wider than a quarter of a beam.
+13. No run writes a picture through a link in its place, or over the drawing's file that I named.
 
 ## Other rules
 - The spec's "bridge" has two kinds: an *overpass* is a beam that passes over another, and a
@@ -54,6 +55,10 @@ None.
   Memory may run out sooner.
 - A run that's cut short may leave an ornament with no key, but never with another design's key.
 - `--drawing` also refuses a folder, a device such as /dev/stdout, and a link that leads to no file.
+- Links are checked before the drawing is read, so a name that leads to an earlier picture exits 2,
+  and isn't a mistake in a drawing.
+- `draw -` names no file, so it doesn't notice if standard input comes from one of the pictures.
+- A picture that's a hard link to some other file is replaced, and that file keeps what it held.
 - Runs into one folder take turns.
 - A length in millimeters is plain digits, with or without a point and one more digit. So `.5`,
   `10.50` and `1e2` are refused. So are `a4` and `594X420`. An ink width may have two digits after

@@ -1,6 +1,7 @@
 // The command line, and all of the reading and writing. README.md shows how it's used.
 import cli
 import colors { Color }
+import file_details
 import io
 import ./border { Layout }
 import ./drawing { DrawingError }
@@ -135,8 +136,12 @@ fn motif_for(command: Command) -> Network {
   }
 }
 
-// Why a run won't use the file that was named for a drawing.
-type Refusal = taken(file: Text) | named_like_picture(file: Text)
+// Why a run won't use the file that was named for a drawing, or one where a picture would go.
+type Refusal =
+  | taken(file: Text)
+  | named_like_picture(file: Text)
+  | same_as_picture(file: Text, picture: Text)
+  | link_at_picture(picture: Text)
 
 Refusal is Shown {
   fn text(self) -> LogLine {
@@ -145,6 +150,9 @@ Refusal is Shown {
         "{file} holds something other than this drawing. Delete it, or pick another name."
       :named_like_picture(file) =>
         "{file} is named like one of the pictures. Give the drawing another name."
+      :same_as_picture(file, picture) => "{file} is {picture} under another name. Move the drawing to a file of its own, or pick another output folder."
+      :link_at_picture(picture) =>
+        "{picture} is a symbolic link. Remove it, or pick another output folder."
     }
   }
 }
@@ -157,9 +165,26 @@ fn Command.drawing_file(self) -> cli.File? {
   }
 }
 
+const ornament_name: Str = "ornament.svg"
+const key_name: Str = "key.svg"
+
+// The name goes in as data, so a save can't follow a link there, however late the link was made.
+fn picture_path(folder: Path, name: Str) -> Path { "{folder}/{name}" }
+
+// Refuses a run whose pictures would be saved through a link, or over its drawing.
+fn check_picture_files(folder: Path, drawing_file: cli.File?) {
+  for name in [ornament_name, key_name] {
+    path = picture_path(folder, name)
+    found = file_details.metadata(path, follow: false) else continue
+    if found.kind is :link { fail Refusal.link_at_picture(path.display()) }
+    if drawing_file is some(file) and io.is_same_file(file.path(), path) {
+      fail Refusal.same_as_picture(file.text(), path.display())
+    }
+  }
+}
+
 fn is_named_like_picture(path: Path) -> Bool {
-  path.name() is some(name)
-    and (name.bytes == "key.svg".bytes or name.bytes == "ornament.svg".bytes)
+  path.name() is some(name) and (name.bytes == key_name.bytes or name.bytes == ornament_name.bytes)
 }
 
 // A run keeps the lock until it ends, so that one which is refused can't remove the folder from it.
@@ -192,9 +217,9 @@ fn open_folder_with_drawing(folder: Path, file: cli.File, text: Str) -> io.Lock 
 
 // The old key goes first, so that a run which is cut short can't leave it beside a new ornament.
 fn save_pair(folder: Path, ornament_svg: Str, key_svg: Str) {
-  io.remove("{folder}/key.svg")
-  io.save("{folder}/ornament.svg", ornament_svg)
-  io.save("{folder}/key.svg", key_svg)
+  io.remove(picture_path(folder, key_name))
+  io.save(picture_path(folder, ornament_name), ornament_svg)
+  io.save(picture_path(folder, key_name), key_svg)
 }
 
 // A count that's left out is 1, unless there's a sheet to choose it for.
@@ -300,10 +325,12 @@ fn run(options: Options) {
   claim before io.save(_, _) { io.make_folders(options.out.path()) returned _ }
   claim before io.save_new(_, _) { io.make_folders(options.out.path()) returned _ }
 
-  if options.command.drawing_file() is some(file) and is_named_like_picture(file.path()) {
+  drawing_file = options.command.drawing_file()
+  if drawing_file is some(file) and is_named_like_picture(file.path()) {
     fail Refusal.named_like_picture(file.text())
   }
 
+  check_picture_files(options.out.path(), drawing_file)
   request = options.request()
   motif = motif_for(options.command)
   frame: Frame? = if request is some(wanted) { frame_for(motif, wanted) } else { none }
@@ -330,7 +357,12 @@ fn run(options: Options) {
     art.document("Beam ornament")
   }
 
-  save_pair(options.out.path(), ornament_svg, key.draw(subject, art, judged))
+  key_svg = key.draw(subject, art, judged)
+
+  // Links may have been made meanwhile, and on a disk that ignores case, a drawing that was just
+  // saved as Key.svg is now key.svg too.
+  check_picture_files(options.out.path(), drawing_file)
+  save_pair(options.out.path(), ornament_svg, key_svg)
   if frame is some(fitted) { Console.print(fitted.summary()) }
   Console.print(report.summary(judged))
 }

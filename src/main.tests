@@ -525,7 +525,7 @@ test "a picture doesn't replace a drawing that's named by a link to it" with sce
     make_symlink("art/key.svg", "mine.txt")
     expect run_command("draw mine.txt -o art") == CommandResult {
       exit_code: 2,
-      stderr: "beams: \"mine.txt\" is \"art/key.svg\" under another name. Move the drawing to a file of its own, or pick another output folder.\n",
+      stderr: "beams: \"mine.txt\" is art/key.svg under another name. Move the drawing to a file of its own, or pick another output folder.\n",
     }
 
     expect saved("art/key.svg") == my_edit

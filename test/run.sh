@@ -94,6 +94,29 @@ for file in new/motif.txt unmade/../new/motif.txt pipe; do
 done
 expect_text new/motif.txt '# mine'
 
+# On a real disk, a link in a picture's place is refused, even if it leads out of the folder.
+mkdir links
+cp triangle.txt links/mine.txt
+for target in mine.txt ../triangle.txt "$PWD/triangle.txt" missing ornament.svg; do
+  ln -s "$target" links/ornament.svg
+  expect_exit 2 "$PROGRAM" draw links/mine.txt -o links
+  expect_text err '"links/ornament.svg" is a symbolic link'
+  rm links/ornament.svg
+done
+
+# So is a drawing that's a picture under another name, but one in a pipe is still read.
+ln links/mine.txt links/key.svg
+ln -s links/key.svg alias.txt
+for file in links/mine.txt alias.txt; do
+  for command in draw 'generate --drawing'; do
+    expect_exit 2 "$PROGRAM" $command "$file" -o links
+    expect_text err 'links/key.svg under another name'
+  done
+done
+cmp triangle.txt links/key.svg
+cat triangle.txt | expect_exit 0 "$PROGRAM" draw /dev/stdin -o links
+cmp triangle.txt links/mine.txt
+
 expect_exit 2 "$PROGRAM" draw missing -o art
 expect_text err 'no such file or folder'
 
