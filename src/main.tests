@@ -632,6 +632,31 @@ test "on a disk that ignores case, a picture doesn't replace Key.svg" with scena
   })
 }
 
+test "a folder's path may end in a dot" with scenarios {
+  with_tool(() => {
+    command = "draw - --tones white white black --ink transparent -o art/."
+    expect run_command(command, input: samples.triangle) == CommandResult {
+      stdout: """
+        Impossible: found 1 loop that can't close in space.
+        Loop 1, in 1 place: +2x +2y +2z = (2, 2, 2)
+
+        """,
+    }
+
+    generated = run_command("generate --seed 2 --radius 2 --drawing art/m.txt -o art/./.")
+    expect generated == CommandResult {
+      stdout: """
+        Impossible: found 1 loop that can't close in space.
+        Loop 1, in 1 place: +3x +3y +3z = (3, 3, 3)
+
+        """,
+    }
+
+    expect run_command("draw art/m.txt -o ./.") == generated
+    expect read_file("art/key.svg") is not none and read_file("key.svg") is not none
+  })
+}
+
 test "two runs into one folder act as if one came after the other" with scenarios {
   with_tool(() => check_concurrent("draw triangle.txt -o a", "draw window.txt -o a"))
 }
