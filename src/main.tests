@@ -657,6 +657,42 @@ test "a folder's path may end in a dot" with scenarios {
   })
 }
 
+// What a command prints and leaves behind, on a disk that has a few things in its way.
+fn effects_of(command: Str) -> (CommandResult, Map<Text, List<u8>>, List<Text>) {
+  var effects: (CommandResult, Map<Text, List<u8>>, List<Text>)? = none
+  with_tool(() => {
+    write_file("earlier/key.svg", "<svg/>")
+    write_file("spoiled/mine.txt", my_edit)
+    make_symlink("mine.txt", "spoiled/ornament.svg")
+    make_symlink("earlier", "linked")
+    outcome = run_command(command)
+    contents = disk_contents()
+    effects = (outcome, contents.files, contents.folders.keys().sorted())
+  })
+
+  effects else panic("the scene has run")
+}
+
+test "dots at the end of a folder's path change nothing that a run does" (dots: List<Few>)
+    with scenarios {
+  ending = dots.map(slashes => "{"/".repeat(slashes)}.").join("")
+  folder = each(
+    "new",
+    "new/deep",
+    "earlier",
+    "linked",
+    "spoiled",
+    "star.txt",
+    ".",
+    "/tmp",
+    "new.",
+    "earlier/..",
+  )
+  for command in ["draw triangle.txt", "generate --radius 2 --drawing new/../star.txt"] {
+    expect effects_of("{command} -o {folder}{ending}") == effects_of("{command} -o {folder}")
+  }
+}
+
 test "two runs into one folder act as if one came after the other" with scenarios {
   with_tool(() => check_concurrent("draw triangle.txt -o a", "draw window.txt -o a"))
 }
