@@ -68,6 +68,18 @@ Options is cli.Cli {
   ink_width as "--ink-width MM"
 }
 
+// A path that ends in /. can't have a name added to it, so the folder is spelled without that.
+fn Options.folder(self) -> Path {
+  given = @out.setting()
+  if not given.ends_with("/.") { return @out.path() }
+  names = given.split_settings("/")
+  last = names.find_last_where(name => name != "" and name != ".") else 0
+  var folder = copy names[0]
+  for name in names[1..last + 1] { folder = "{folder}/{name}" }
+  if folder.is_empty() { folder = "{folder}/" }  // The root keeps its slash.
+  "{folder}"
+}
+
 fn Options.palette(self) -> Palette {
   usual = Palette {}
   (light, middle, dark) = @tones else (usual.light, usual.middle, usual.dark)
@@ -322,23 +334,25 @@ fn run(options: Options) {
   ]
 
   // No file is saved until the output folder is there.
-  claim before io.save(_, _) { io.make_folders(options.out.path()) returned _ }
-  claim before io.save_new(_, _) { io.make_folders(options.out.path()) returned _ }
+  claim before io.save(_, _) { io.make_folders(options.folder()) returned _ }
+  claim before io.save_new(_, _) { io.make_folders(options.folder()) returned _ }
 
   drawing_file = options.command.drawing_file()
   if drawing_file is some(file) and is_named_like_picture(file.path()) {
     fail Refusal.named_like_picture(file.text())
   }
 
-  check_picture_files(options.out.path(), drawing_file)
+  folder = options.folder()
+  check_picture_files(folder, drawing_file)
+
   request = options.request()
   motif = motif_for(options.command)
   frame: Frame? = if request is some(wanted) { frame_for(motif, wanted) } else { none }
 
   _lock = if options.command is :generate(wanted) and wanted.drawing is some(file) {
-    open_folder_with_drawing(options.out.path(), file, drawing.write(motif))
+    open_folder_with_drawing(folder, file, drawing.write(motif))
   } else {
-    open_folder(options.out.path())
+    open_folder(folder)
   }
 
   layout = frame?.layout
@@ -361,8 +375,8 @@ fn run(options: Options) {
 
   // Links may have been made meanwhile, and on a disk that ignores case, a drawing that was just
   // saved as Key.svg is now key.svg too.
-  check_picture_files(options.out.path(), drawing_file)
-  save_pair(options.out.path(), ornament_svg, key_svg)
+  check_picture_files(folder, drawing_file)
+  save_pair(folder, ornament_svg, key_svg)
   if frame is some(fitted) { Console.print(fitted.summary()) }
   Console.print(report.summary(judged))
 }

@@ -684,6 +684,7 @@ test "dots at the end of a folder's path change nothing that a run does" (dots: 
     "spoiled",
     "star.txt",
     ".",
+    "/",
     "/tmp",
     "new.",
     "earlier/..",

@@ -83,6 +83,14 @@ expect_text out 'Impossible: found'
 expect_exit 0 "$PROGRAM" generate --drawing new/motif.txt -o new
 expect_text new/motif.txt 'o---'
 
+# They also allow a folder whose path ends in /., before it's there and after.
+for folder in dotted/. dotted/./. dotted//. dotted/./ "$PWD/dotted/."; do
+  rm -rf dotted
+  expect_exit 0 "$PROGRAM" generate --drawing dotted/motif.txt -o "$folder"
+  expect_exit 0 "$PROGRAM" draw triangle.txt -o "$folder"
+  cmp art/key.svg dotted/key.svg
+done
+
 # A real disk keeps an edited drawing too, and a named pipe is refused without waiting on it.
 expect_exit 0 "$PROGRAM" generate --drawing new/motif.txt -o new
 echo '# mine' >> new/motif.txt
