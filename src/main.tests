@@ -273,6 +273,62 @@ test "a generated motif can be saved as a drawing, and drawn again" with scenari
   })
 }
 
+test "a generated motif and its unedited drawing have the same loops marked" with scenarios {
+  with_tool(() => {
+    generated = run_command("generate --seed 43 --symmetry 2 --radius 2 --drawing m.txt -o art")
+    expect generated == CommandResult {
+      stdout: """
+        Impossible: found 12 loops that can't close in space.
+        Loop 1, in 4 places: +2x +1y -1x +1z = (1, 1, 1)
+        Loop 2, in 6 places: +1y -2z +1x +3z = (1, 1, 1)
+        Loop 3, in 2 places: +3y +3x +3z = (3, 3, 3)
+
+        """,
+    }
+
+    expect run_command("draw m.txt -o art") == generated
+  })
+}
+
+test "with no --drawing, a motif, a strip and a poster still get their drawing's verdict"
+    with scenarios {
+  with_tool(() => {
+    expect run_command("generate --seed 7 -o art").stdout == """
+      Impossible: found 37 loops that can't close in space.
+      Loop 1, in 6 places: +1y +1x +1z = (1, 1, 1)
+      Loop 2, in 6 places: +2x +2y +2z = (2, 2, 2)
+      Loop 3, in 3 places: +1x -2z +1y +3z = (1, 1, 1)
+      Loop 4, in 3 places: -1z +2x +1y +2z -1x = (1, 1, 1)
+      Loop 5, in 3 places: +2x -2z +2y +4z = (2, 2, 2)
+      Loop 6, in 3 places: +4x +4y +4z = (4, 4, 4)
+      Loop 7, in 3 places: +1x -3z -2y +1z +3y +3z = (1, 1, 1)
+      Loop 8, in 3 places: +2x +1y -3x -2z +2x +3z = (1, 1, 1)
+      Loop 9, in 3 places: +6x +5y +3z -1x +2z = (5, 5, 5)
+      Loop 10, in 4 places: +6x +6y +6z = (6, 6, 6)
+
+      """
+    expect run_command("generate --seed 31 --symmetry 2 --radius 2 --across 3 -o art").stdout == """
+      Impossible: found 3 loops that can't close in space.
+      Loop 1, in 3 places: +2x +4y +2x +4z = (4, 4, 4)
+
+      """
+    expect run_command("generate --paper A1 -o art").stdout == """
+      Sheet 594 x 841 mm: 8 across, 12 down, beams 2.00 mm wide.
+      Clear area 439.8 x 702.9 mm, centered.
+      Impossible: found 564 loops that can't close in space.
+      Loop 1, in 22 places: +3x +2y -2x +1z -1y = (1, 1, 1)
+      Loop 2, in 108 places: +3y -2z +3x -2y +3z -2x = (1, 1, 1)
+      Loop 3, in 108 places: +2y -2z +3x -2y +2z +1y +1z -2x = (1, 1, 1)
+      Loop 4, in 108 places: +2y +1x -2z +1y +2x -2y +3z -2x = (1, 1, 1)
+      Loop 5, in 108 places: +2x -1z +2y -2z +2x +3z -2x +2y +2z -2y = (2, 2, 2)
+      Loop 6, in 108 places: -1z +2x +2y -2z +2x +3z -2x +2y +2z -2y = (2, 2, 2)
+      Loop 7, in 1 place: +2y -2x +2y -1x +2z -2x +2y +1z -2x +2y -1x +4y -2x +3y -2z +1y -2z +1y -1z +3y -2z +1y -2z +1y -1z +3y -2z +1y -2z +1y -1z +3y -2z +1y -2z +1y -1z +3y -2z +1y -2z +1y -1z +3y -2z +1y -2z +1y -1z +3y -2z +1y -2z +1y -1z +3y -2z +1y -2z +1y -1z +3y -2z +1y -2z +1y -1z +3y -2z +1y -2z +1y -1z +2x -1z +2x -2z +2x -2y -1z +2x -1y +2x -2z +2x -2y -1z +2x -1y +2x -2z +2x -2y -1z +2x -1y +2x -2z +2x -2y -1z +2x -1y +2x -2z +2x -2y -1z +2x -1y +2x -2z +2x -2y -1z +2x -1y +2x -2z +2x -3y +1z -1y +2z -1y +2z -3y +1z -1y +2z -1y +2z -3y +1z -1y +2z -1y +2z -3y +1z -1y +2z -1y +2z -3y +1z -1y +2z -1y +2z -3y +1z -1y +2z -1y +2z -3y +1z -1y +2z -1y +2z -3y +1z -1y +2z -1y +2z -3y +1z -1y +2z -1y +2z -3y +1z -1y +2z -1y +2z -3y +1z -1y +2z -1y +1z -2x +3z -2x +1y +1z -2x +2y -2x +2z -2x +1y +1z -2x +2y -2x +2z -2x +1y +1z -2x +2y -2x +2z -2x +1y +1z -2x +2y -2x +2z -2x +1y +1z -2x = (2, 2, 2)
+      Loop 8, in 1 place: +2y -1x +4y -1z +2x -3z +2y -1x +4y -1z +2x -3z +2y -1x +4y -1z +2x -3z +2y -1x +4y -1z +2x -3z +2y -1x +4y -1z +2x -3z +2y -1x +4y -1z +2x -3z +2y -1x +4y -1z +2x -3z +2y -1x +4y -1z +2x -3z +2y -1x +4y -1z +2x -3z +2y -1x +4y -1z +2x -3z +2y -1x +4y -1z +2x -2z +2x -3y +2x -1z +2x -2z +2x -3y +2x -1z +2x -2z +2x -3y +2x -1z +2x -2z +2x -3y +2x -1z +2x -2z +2x -3y +2x -1z +2x -2z +2x -3y +2x -1z +2x -2z +2x -3y +1z -1y +2z -1y +2z -3y +1z -1y +2z -1y +2z -3y +1z -1y +2z -1y +2z -3y +1z -1y +2z -1y +2z -3y +1z -1y +2z -1y +2z -3y +1z -1y +2z -1y +2z -3y +1z -1y +2z -1y +2z -3y +1z -1y +2z -1y +2z -3y +1z -1y +2z -1y +2z -3y +1z -1y +2z -1y +2z -3y +1z -1y +2z -1y +1z -2x +2y -1x +2y -3x +2z -1y +1z -2x +2y -1x +2y -3x +2z -1y +1z -2x +2y -1x +2y -3x +2z -1y +1z -2x +2y -1x +2y -3x +2z -1y +1z -2x +2y -1x +2y -3x +2z -1y +1z -2x +2y -1x +2y -3x +2z -1y +1z -2x = (11, 11, 11)
+
+      """
+  })
+}
+
 test "the drawing can be saved in an output folder that isn't there yet" with scenarios {
   with_tool(() => {
     expect run_command("generate --drawing art/motif.txt -o art").exit_code == 0
@@ -769,7 +825,7 @@ test "a generated motif is fitted to a sheet too" with scenarios {
         Sheet 420 x 594 mm: 8 across, 9 down, beams 4.19 mm wide.
         Clear area 305.8 x 471.8 mm, centered.
         Impossible: found 240 loops that can't close in space.
-        Loop 1, in 180 places: +1y +1x +1z = (1, 1, 1)
+        Loop 1, in 180 places: +1x +1y +1z = (1, 1, 1)
         Loop 2, in 60 places: +3y +3x +3z = (3, 3, 3)
 
         """
@@ -871,7 +927,7 @@ test "a generated motif takes an ink width too" with scenarios {
       Sheet 420 x 594 mm: 8 across, 9 down, beams 4.19 mm wide.
       Clear area 305.8 x 471.8 mm, centered.
       Impossible: found 240 loops that can't close in space.
-      Loop 1, in 180 places: +1y +1x +1z = (1, 1, 1)
+      Loop 1, in 180 places: +1x +1y +1z = (1, 1, 1)
       Loop 2, in 60 places: +3y +3x +3z = (3, 3, 3)
 
       """
