@@ -259,6 +259,12 @@ fn run(options: Options) {
       and if options.command is :generate(wanted) { plane.is_symmetric(motif, 6 / wanted.symmetry) }
   }
 
+  // Which loops are marked depends on the order of a motif's links. So whatever the command, the
+  // motif is just as it was read from a drawing.
+  claim before border.repeat(motif, _) {
+    last drawing.parse returned parsed and identical(motif, parsed)
+  }
+
   // On a sheet, that border is the frame that was chosen for its motif, and so are the picture and
   // the sizes that are printed.
   claim before border.repeat(motif, layout) {

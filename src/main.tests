@@ -329,6 +329,53 @@ test "with no --drawing, a motif, a strip and a poster still get their drawing's
   })
 }
 
+// With or without --drawing, `generate` prints and saves just what `draw` does for its drawing.
+fn expect_same_as_drawn(recipe: Str, options: Str) {
+  expect run_command("generate {recipe} --drawing m.txt -o motif").exit_code == 0
+  drawn = run_command("draw m.txt {options} -o drawn")
+  for saving in ["", "--drawing m.txt"] {
+    expect run_command("generate {recipe} {options} {saving} -o generated") == drawn
+    for name in ["key.svg", "ornament.svg"] {
+      expect read_file("generated/{name}") == read_file("drawn/{name}")
+    }
+  }
+}
+
+test "any generated motif, strip or frame is the same as its drawing's" (
+  seed: Int,
+  symmetry: Symmetry,
+  radius: SmallRadius,
+  across: Few,
+  down: Few,
+  gap: SmallGap,
+  length: SmallPitch,
+) with scenarios {
+  with_tool(
+    () => expect_same_as_drawn(
+      "--seed {seed} --symmetry {symmetry} --radius {radius}",
+      "--across {across} --down {down} --gap {gap} --length {length}",
+    )
+  )
+}
+
+test "so is any generated sheet" (seed: Int, symmetry: Symmetry, gap: SmallGap) with scenarios {
+  with_tool(
+    () => expect_same_as_drawn(
+      "--seed {seed} --symmetry {symmetry} --radius 3",
+      "--paper A2 --band 120 --slack 60 --gap {gap}",
+    )
+  )
+}
+
+test "so is a frame in which two bridges are as short and as far out" with scenarios {
+  with_tool(
+    () => expect_same_as_drawn(
+      "--seed {each(396, 513)} --symmetry 2 --radius 4",
+      "--across 2 --down 2 --gap 0",
+    )
+  )
+}
+
 test "the drawing can be saved in an output folder that isn't there yet" with scenarios {
   with_tool(() => {
     expect run_command("generate --drawing art/motif.txt -o art").exit_code == 0
