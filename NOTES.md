@@ -1,7 +1,12 @@
 # Notes
 
 ## Open questions about the spec
-None.
+- **May a seed's border change a bridge, to match its drawing's?** Where two bridges are as short and
+  as far out, `generate` and `draw` used to pick differently, and the choice can change the loops.
+  `generate --seed 396 --symmetry 2 --radius 4 --across 2 --down 2 --gap 0` is an example. There the
+  ornament can't both look as it did and have `draw`'s verdict. Rules 1 and 14 come first, so it has
+  `draw`'s bridge. The motif is unchanged. This affected 34 of 20,000 frames that were tried, most
+  of them with `--symmetry 2 --gap 0`.
 
 ## Rules that must always hold
 1. My design is called impossible only if the key shows a loop, made of beams in my picture, that
@@ -24,6 +29,7 @@ None.
 12. With `--ink-width`, every edge on my sheet prints at the width that I gave, to within 0.005 mm,
     and is never wider than a quarter of a beam.
 13. No run writes a picture through a link in its place, or over the drawing's file that I named.
+14. A generated design and its unedited drawing get the same verdict, with the same loops marked.
 
 ## Other rules
 - The spec's "bridge" has two kinds: an *overpass* is a beam that passes over another, and a

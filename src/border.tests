@@ -1,7 +1,7 @@
 import ./drawing
 import ./reading
 import ./rosette { Recipe, Symmetry }
-import ./samples { SmallGap, SmallRadius }
+import ./samples { SmallGap, SmallRadius, shifted }
 import ./verdict
 
 test "one copy is the motif itself" (seed: Int) {
@@ -52,13 +52,6 @@ test "even a single beam makes a frame" {
   motif = drawing.parse(each("o---o", "o\n \\\n  o", "  o\n /\no"))
   judged = verdict.judge(repeat(motif, Layout { across: 3, down: 3, gap: each(0, 1, 9) }))
   expect judged.has_loops and judged.pieces == 1
-}
-
-fn shifted(part: Network, offset: Point) -> Network {
-  Network {
-    links: Set.of(part.links.map(link => Link { ..link, from: link.from.plus(offset) })),
-    overpasses: Map.of_pairs(part.overpasses.map((at, on_top) => (at.plus(offset), on_top))),
-  }
 }
 
 // The spacing that NOTES.md gives, found by sliding a copy away until there's enough room.

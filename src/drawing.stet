@@ -1,6 +1,9 @@
 // The text in which a network is drawn. README.md describes it.
 import ./grid { Axis, Direction, Extent, Point }
+import ./moving
 import ./network { Link, Network, Step }
+import ./plane
+import ./space
 
 // A place in the text. Both numbers count from 0.
 data Cell { line: Int, column: Int }
@@ -162,4 +165,16 @@ pub fn write(network: Network) -> Text {
   }
 
   lines.map(line => "{line.trim_end().utf8_lossy()}\n").join("")
+}
+
+// The network as it's read from its own drawing. It's only moved, but its links are in the
+// drawing's order, and that decides which loops are marked and which of two equal bridges is built.
+pub fn reread(network: Network) -> Network {
+  claim moving.is_moved(network, result)
+  claim if plane.overpasses_are_crossings(network) { plane.overpasses_are_crossings(result) }
+  claim if space.has_impossible_loop(network) { space.has_impossible_loop(result) }
+
+  parsed = parse(write(network)) catch _ { panic("a drawing that was written can be read") }
+  if not moving.is_copy(network, parsed) { panic("the drawing shows another design") }
+  parsed
 }

@@ -7,6 +7,7 @@ import ./border { Layout }
 import ./drawing { DrawingError }
 import ./fitting { Count, Frame, Request }
 import ./key
+import ./moving
 import ./network { Network, Step }
 import ./ornament { Palette }
 import ./paper { Format, InkWidth, Margin, Measure }
@@ -132,7 +133,7 @@ fn frame_for(motif: Network, request: Request) -> Frame {
 
 fn motif_for(command: Command) -> Network {
   claim if succeeds and command is :generate(wanted) {
-    plane.is_symmetric(result, 6 / wanted.symmetry)
+    moving.has_symmetry(result, 6 / wanted.symmetry)
       and plane.overpasses_are_crossings(result)
       and space.has_impossible_loop(result)
   }
@@ -144,7 +145,7 @@ fn motif_for(command: Command) -> Network {
   match command {
     :draw(file) => drawing.parse(io.reader_or_stdin(file.path()).read_all().utf8_lossy())
     :generate(Generate { seed, symmetry, radius, .. }) =>
-      rosette.generate(Recipe { seed, symmetry, radius })
+      drawing.reread(rosette.generate(Recipe { seed, symmetry, radius }))
   }
 }
 
@@ -256,7 +257,9 @@ fn run(options: Options) {
     is_count_kept(options, options.across, layout.across)
       and is_count_kept(options, options.down, layout.down)
       and layout.gap == options.gap
-      and if options.command is :generate(wanted) { plane.is_symmetric(motif, 6 / wanted.symmetry) }
+      and if options.command is :generate(wanted) {
+        moving.has_symmetry(motif, 6 / wanted.symmetry)
+      }
   }
 
   // Which loops are marked depends on the order of a motif's links. So whatever the command, the

@@ -6,6 +6,7 @@ import server/scenarios {
 import sim
 import tasks
 import ./audit
+import ./grid { Point }
 import ./printing
 import ./reading
 import ./samples { SmallGap, SmallPitch, SmallRadius }
@@ -117,7 +118,7 @@ test "a generated border's key traces an impossible loop on its beams" (
   with_tool(() => {
     recipe = "--seed {seed} --symmetry {symmetry} --radius {radius}"
     layout = "--across {across} --down {down} --gap {gap}"
-    motif = rosette.generate(Recipe { seed, symmetry, radius })
+    motif = drawing.parse(drawing.write(rosette.generate(Recipe { seed, symmetry, radius })))
     design = border.repeat(motif, Layout { across, down, gap })
     expect_run_makes("generate {recipe} {layout} --tones white gray navy --ink red", design, 4)
     expect saved("a/key.svg").contains(">Impossible")
@@ -126,7 +127,8 @@ test "a generated border's key traces an impossible loop on its beams" (
 
 test "a verdict of over a thousand loops agrees with its key" with scenarios {
   with_tool(() => {
-    motif = rosette.generate(Recipe { seed: 7, symmetry: 6, radius: 8 })
+    motif =
+      drawing.parse(drawing.write(rosette.generate(Recipe { seed: 7, symmetry: 6, radius: 8 })))
     design = border.repeat(motif, Layout { across: 4, down: 4, gap: 0 })
     options = "--seed 7 --symmetry 6 --radius 8 --across 4 --down 4 --gap 0"
     expect_run_makes("generate {options}", design, 4)
@@ -145,6 +147,10 @@ test "bridges can make a border impossible, though its motif could be built" wit
   })
 }
 
+fn center_of(points: [Point]) -> Point {
+  Point { u: points.sum(at => at.u) / points.size, v: points.sum(at => at.v) / points.size }
+}
+
 test "a generated ornament has the symmetry, radius and seed that were asked for" (
   seed: Int,
   radius: SmallRadius,
@@ -154,9 +160,12 @@ test "a generated ornament has the symmetry, radius and seed that were asked for
       options = "--seed {seed} --symmetry {symmetry} --radius {radius}"
       expect run_command("generate {options} -o a").stdout.starts_with("Impossible")
       image = saved("a/ornament.svg")
-      links = reading.beams(image, 4)
+      shown = Network { links: reading.beams(image, 4) }
+      center = center_of(shown.points().keys())
+      links = samples.shifted(shown, center.scaled(-1)).links
       expect links.all(link => links.has(link.turned(sixths)) and link.from.radius() <= radius)
-      expect reading.shows(image, rosette.generate(Recipe { seed, symmetry, radius }), 4)
+      motif = rosette.generate(Recipe { seed, symmetry, radius })
+      expect reading.shows(image, samples.shifted(motif, center), 4)
     }
   })
 }

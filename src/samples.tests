@@ -36,6 +36,13 @@ pub fn scribble(seed: Int) -> Network {
   scribbled
 }
 
+pub fn shifted(part: Network, offset: Point) -> Network {
+  Network {
+    links: Set.of(part.links.map(link => Link { ..link, from: link.from.plus(offset) })),
+    overpasses: Map.of_pairs(part.overpasses.map((at, on_top) => (at.plus(offset), on_top))),
+  }
+}
+
 pub fn request_for(size: Str, margin: Str = "", band: Str = "", slack: Str = "") -> Request {
   sheet = Format.read(size)?.sheet(Margin.read(margin), Measure.read(band), Measure.read(slack))
     else panic("not a sheet")
