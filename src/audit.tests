@@ -3,7 +3,7 @@ import ./grid { Axis, Direction, Point, Position }
 import ./network { Link, Network, Step }
 import ./picture { Pitch }
 import ./reading
-import ./svg { Spot }
+import ./svg { Bounds, Spot }
 
 const path_letters = ascii_set("MZ")
 
@@ -99,6 +99,33 @@ fn expect_ornament_beneath(map: Str, ornament: Str) {
     map.cut_text("<g opacity='{opacity}'>{shapes}</g>") else panic("the ornament isn't in the key")
   expect 0.1 <= reading.numbers(opacity)[0] <= 0.5 and not beneath.contains("<")
   expect reading.view_box(map) == reading.view_box(ornament)
+}
+
+fn measure(element: Str, name: Str) -> F64 { reading.numbers(reading.attribute(element, name))[0] }
+
+// The part of the page that a figure is fitted to.
+fn place_of(figure: Str) -> Bounds {
+  Bounds {
+    left: measure(figure, "x"),
+    top: measure(figure, "y"),
+    width: measure(figure, "width"),
+    height: measure(figure, "height"),
+  }
+}
+
+// How many pixels of the key, at the size that it gives itself, show one pixel of the ornament.
+pub fn map_scale(key: Str) -> F64 {
+  page = Bounds {
+    left: 0.0,
+    top: 0.0,
+    width: measure(key, "width"),
+    height: measure(key, "height"),
+  }
+
+  expect reading.view_box(key) == page
+  map = figures(key)[1]
+  (place, shown) = (place_of(map), reading.view_box(map))
+  min(place.width / shown.width, place.height / shown.height)
 }
 
 // The strip of a link that one color's trace paints, as distances across the page in pixels.

@@ -888,6 +888,13 @@ test "a generated motif is fitted to a sheet too" with scenarios {
   })
 }
 
+test "a grid step is 48 pixels on the map of a poster's key" with scenarios {
+  with_tool(() => {
+    expect run_command("generate --paper A1 -o art").exit_code == 0
+    expect 48.0 <= 40.0 * audit.map_scale(saved("art/key.svg")) < 48.001
+  })
+}
+
 test "a count that's given is kept, and the other is chosen" with scenarios {
   with_tool(() => {
     sheet = paper.Sheet { width: 420, height: 594, margin: 10, band: 90, slack: 50 }
