@@ -128,6 +128,34 @@ pub fn map_scale(key: Str) -> F64 {
   min(place.width / shown.width, place.height / shown.height)
 }
 
+// A grid step on the map is 12 pixels for each of its beam widths, or more if that fits in 1120 by
+// 800. The map is on the page, between a heading and cards that have their usual sizes.
+pub fn expect_readable(key: Str) {
+  (page, map) = (reading.view_box(key), figures(key)[1])
+  (place, shown) = (place_of(map), reading.view_box(map))
+  usual_scale = min(1120.0 / shown.width, 800.0 / shown.height)
+  expect map_scale(key) > 1.2 - 1e-12  // This allows only for the rounding of a division.
+  expect (map_scale(key) - max(1.2, usual_scale)).abs() < 0.001
+  expect page.width == max(1200.0, place.width + 80.0) and place.left == 40.0
+
+  (heading, some(cards)) = key.cut_text(map) else panic("the map is in the key")
+  expect measure(heading, "font-size") == 26.0
+  expect heading.split_text("<text")
+    .list()[1..]
+    .all(label => measure(label, "y") + 10.0 < place.top)
+
+  map_bottom = place.top + place.height
+  expect map_bottom < page.height
+  for label in cards.lines().filter(line => line.starts_with("<text x=")) {
+    expect map_bottom + 20.0 < measure(label, "y") < page.height
+  }
+
+  for figure in figures(cards).map(place_of) {
+    expect figure.width == 270.0 and figure.height == 200.0
+    expect map_bottom < figure.top and figure.top + figure.height < page.height
+  }
+}
+
 // The strip of a link that one color's trace paints, as distances across the page in pixels.
 data Stripe { path: Int, low: F64, high: F64 }
 
@@ -223,6 +251,7 @@ pub fn check_key(key: Str, ornament: Str, design: Network, pitch: Pitch) -> Text
   parts = (key.cut_text("</title>").1 else panic("no title")).split_text(">Loop ").list()
   [map] = figures(parts[0]) else panic("there's one map")
   expect_ornament_beneath(map, ornament)
+  expect_readable(key)
   expect_traces_apart(map, pitch)
   expect_numbers_apart(map)
 

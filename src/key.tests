@@ -71,6 +71,20 @@ test "so they do for a frame, whose bridges make loops of their own" {
   expect_sound_key(border.repeat(motif, Layout { across: 3, down: 3, gap: each(0, 1, 4) }), 3)
 }
 
+type Copies = Int where 1 <= it <= 30
+
+test "the map can be read, however wide or tall the border" (
+  across: Copies,
+  down: Copies,
+  gap: samples.SmallGap,
+  pitch: samples.SmallPitch,
+) {
+  for motif in [samples.triangle, samples.window] {
+    design = border.repeat(drawing.parse(motif), Layout { across, down, gap })
+    audit.expect_readable(key_of(design, pitch))
+  }
+}
+
 test "a full lattice has every triangle traced, in both directions and at each size" {
   var lattice = Network {}
   for u in 0..8 {
