@@ -30,6 +30,7 @@
     and is never wider than a quarter of a beam.
 13. No run writes a picture through a link in its place, or over the drawing's file that I named.
 14. A generated design and its unedited drawing get the same verdict, with the same loops marked.
+15. On the key, I can see every beam, however large my frame.
 
 ## Other rules
 - The spec's "bridge" has two kinds: an *overpass* is a beam that passes over another, and a
@@ -44,6 +45,7 @@
   that of the copy which has the number in the key.
 - In the key, loops of different shapes run side by side where they share a beam. All of the traces
   get thinner if that takes more than three lanes. Copies of one shape share a lane.
+- On a key whose page has grown wider, the heading and the two columns of cards stay at the left.
 - No number on the key's map covers another, or as much as half of a loop. Numbers are smaller at
   `--length 3`, and wherever a loop has no room for one.
 - Where three beams cross without joining, the two lower ones follow the top one in the order x, y,

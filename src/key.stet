@@ -12,11 +12,12 @@ import ./side_view
 import ./svg { Bounds, Figure, Spot, number }
 import ./verdict { Verdict }
 
-const page_width = 1200.0
+const usual_page_width = 1200.0
 const margin = 40.0
-const inner_width = page_width - 2.0 * margin
+const inner_width = usual_page_width - 2.0 * margin
 const heading_height = 140.0
-const max_map_height = 800.0
+const usual_map_height = 800.0
+const least_beam_width = 12.0  // on the map
 const card_width = (inner_width - margin) / 2.0
 const figure_height = 200.0
 const line_height = 20.0
@@ -165,6 +166,23 @@ const explanation: List<Text> = [
   "A sum starts at the lowest left corner. +x is a grid step to the right, +y is one up and left, and +z is one down and left.",
 ]
 
+// Where the map goes. It's fitted to the usual page, unless it would be too small to read there.
+fn map_frame(shown: Bounds) -> Bounds {
+  fitted_height = min(usual_map_height, inner_width * shown.height / shown.width)
+  Bounds {
+    left: margin,
+    top: heading_height,
+    width: max(inner_width, least_on_map(shown.width)),
+    height: max(fitted_height, least_on_map(shown.height)),
+  }
+}
+
+// Sizes are written in hundredths, so this rounds up to one, or the map could be a hair too small.
+fn least_on_map(size: F64) -> F64 {
+  hundredths = (100.0 * size).round()
+  (hundredths * least_beam_width / svg.cube_edge).ceil() / 100.0
+}
+
 pub fn draw(subject: Subject, art: Figure, verdict: Verdict) -> Text {
   var parts: List<Html> = [svg.label(report.headline(verdict), Spot { x: margin, y: 60.0 }, 26)]
   if verdict.is_impossible() {
@@ -177,20 +195,15 @@ pub fn draw(subject: Subject, art: Figure, verdict: Verdict) -> Text {
   families = report.families(verdict)
   tracks = tracks_of(families)
   traced = tracks.reversed().map(track => traces(track, subject.pitch))
-  map_height = min(max_map_height, inner_width * art.bounds.height / art.bounds.width)
   map = Figure {
     ..art,
     shapes: "<g opacity='0.25'>{art.shapes}</g>\n{traced}{badges(tracks, subject.pitch)}",
   }
 
-  parts.push(map.fitted(Bounds {
-    left: margin,
-    top: heading_height,
-    width: inner_width,
-    height: map_height,
-  }))
+  frame = map_frame(map.bounds)
+  parts.push(map.fitted(frame))
 
-  var bottom = heading_height + map_height
+  var bottom = frame.top + frame.height
   for row in families.chunks(2) {
     top = bottom + line_height
     for column, family in row {
@@ -206,7 +219,12 @@ pub fn draw(subject: Subject, art: Figure, verdict: Verdict) -> Text {
       <rect width="100%" height="100%" fill="white"/>
       <g font-family="sans-serif" fill="#14212b">{parts}</g>
       """,
-    bounds: Bounds { left: 0.0, top: 0.0, width: page_width, height: bottom + margin },
+    bounds: Bounds {
+      left: 0.0,
+      top: 0.0,
+      width: frame.width + 2.0 * margin,
+      height: bottom + margin,
+    },
   }
 
   page.document("Key to a beam ornament")
