@@ -49,6 +49,14 @@ test "the artist chooses the colors" with scenarios {
   })
 }
 
+test "tones for dark paper don't vanish on the key" with scenarios {
+  with_tool(() => {
+    command = "draw triangle.txt --tones white white black --ink transparent -o art"
+    expect run_command(command).exit_code == 0
+    expect reading.colors(saved("art/key.svg")) == ["#f6dfb2", "#e07a4f", "#355c73", "#14212b"]
+  })
+}
+
 test "an option that's left out has the value that README.md gives" with scenarios {
   with_tool(() => {
     expect run_command("generate -o a") == run_command(
