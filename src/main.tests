@@ -57,6 +57,27 @@ test "tones for dark paper don't vanish on the key" with scenarios {
   })
 }
 
+test "whatever the colors, the key is the same file as without them" (
+  light: u32,
+  middle: u32,
+  dark: u32,
+  ink: u32,
+) with scenarios {
+  with_tool(() => {
+    command = each(
+      "draw star.txt",
+      "generate --radius 2 --across 2",
+      "draw triangle.txt --paper A4 --slack 20",
+    )
+    usual = run_command("{command} -o usual")
+    tones = "--tones '#{light.hex(8)}' '#{middle.hex(8)}' '#{dark.hex(8)}'"
+    for options in [tones, "--ink '#{ink.hex(8)}'"] {
+      expect run_command("{command} {options} -o colored") == usual
+      expect saved("colored/key.svg") == saved("usual/key.svg")
+    }
+  })
+}
+
 test "an option that's left out has the value that README.md gives" with scenarios {
   with_tool(() => {
     expect run_command("generate -o a") == run_command(
