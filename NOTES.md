@@ -30,7 +30,7 @@
     and is never wider than a quarter of a beam.
 13. No run writes a picture through a link in its place, or over the drawing's file that I named.
 14. A generated design and its unedited drawing get the same verdict, with the same loops marked.
-15. On the key, I can see every beam, however large my frame.
+15. On the key, I can see every beam, whatever my colors and however large my frame.
 
 ## Other rules
 - The spec's "bridge" has two kinds: an *overpass* is a beam that passes over another, and a

@@ -91,9 +91,18 @@ fn walk_sum(sum: Str, start: Point) -> List<Step> {
   steps
 }
 
-// The map is the whole ornament, faded but not hidden, with the traces on top of it.
+// The light, middle and dark tones, and the ink.
+pub const usual_colors: List<Text> = ["#f6dfb2", "#e07a4f", "#355c73", "#14212b"]
+
+// The map is the whole ornament in the usual colors, faded but not hidden, with the traces on top.
 fn expect_ornament_beneath(map: Str, ornament: Str) {
-  shapes = (ornament.cut_text("</title>\n").1 else panic("no title")).cut_text("\n</svg>").0
+  var shapes: Text =
+    (ornament.cut_text("</title>\n").1 else panic("no title")).cut_text("\n</svg>").0
+  chosen = reading.colors(ornament)
+  for i, before in [`y-faces" fill="`, `x-faces" fill="`, `z-faces" fill="`, `stroke="`] {
+    shapes = shapes.replace(before + chosen[i], before + usual_colors[i])
+  }
+
   opacity = reading.attribute(map, "opacity")
   (beneath, some(_)) =
     map.cut_text("<g opacity='{opacity}'>{shapes}</g>") else panic("the ornament isn't in the key")
@@ -190,13 +199,7 @@ fn labels(image: Str) -> List<Str> {
 }
 
 // Reads the sum on a card, and checks that it and both figures are about this loop.
-fn check_card(
-  card: Str,
-  loop_steps: [Step],
-  design: Network,
-  pitch: Pitch,
-  colors: [Text],
-) -> Text {
+fn check_card(card: Str, loop_steps: [Step], design: Network, pitch: Pitch) -> Text {
   lines = (card.cut_text("monospace").1 else panic("there's no sum")).cut_text("</g>").0
   sum = labels(lines).join(" ")
   lowest = loop_steps.map(step => step.from).min_by(at => (at.v, at.u)) else panic("no steps")
@@ -206,8 +209,8 @@ fn check_card(
   [as_drawn, built] = figures(card) else panic("a card has two figures")
   overpasses = design.overpasses.filter((at, _) => steps.any(step => step.from == at))
   expect reading.shows(as_drawn, Network { links: links_of(steps), overpasses }, pitch)
-  expect reading.colors(as_drawn) == colors
-  expect_built(built, steps, pitch, colors)
+  expect reading.colors(as_drawn) == usual_colors
+  expect_built(built, steps, pitch)
   sum
 }
 
@@ -276,7 +279,7 @@ pub fn check_key(key: Str, ornament: Str, design: Network, pitch: Pitch) -> Text
     expect reading.attribute(badges[i], "fill") == reading.attribute(path, "stroke")
     title = "{i + 1}, in {loops.size.with_noun("place", "places")}"
     expect cards[i].starts_with("{title}<")
-    sum = check_card(cards[i], loops[0], design, pitch, reading.colors(ornament))
+    sum = check_card(cards[i], loops[0], design, pitch)
     verdict.add("\nLoop {title}: {sum}")
   }
 
@@ -338,7 +341,7 @@ pub fn expect_numbers_apart(key: Str) {
 
 // The built loop is a row of cubes that follows the steps, drawn from far to near, with a dot on
 // each end. The dots say how far things slide sideways as they come nearer.
-fn expect_built(figure: Str, steps: [Step], pitch: Pitch, colors: [Text]) {
+fn expect_built(figure: Str, steps: [Step], pitch: Pitch) {
   var cubes: List<Position> = [Position {}]
   for step in steps {
     for _ in 0..pitch { cubes.push(cubes[cubes.size - 1].moved(step.direction)) }
@@ -361,7 +364,7 @@ fn expect_built(figure: Str, steps: [Step], pitch: Pitch, colors: [Text]) {
     )
 
   // A cube's three faces meet at its nearest corner, which is the third one of each.
-  for tone in colors[..3] {
+  for tone in usual_colors[..3] {
     faces = figure.split_text("<path fill='{tone}'").list()[1..]
     expect faces.size == centers.size
     for i, face in faces {

@@ -5,7 +5,7 @@ import unicode/wrapping
 import ./grid { Direction }
 import ./lanes { Lane }
 import ./network { Network, Step }
-import ./ornament { Palette }
+import ./ornament { Palette, Stencil }
 import ./picture { Pitch }
 import ./report { Family }
 import ./side_view
@@ -22,6 +22,9 @@ const card_width = (inner_width - margin) / 2.0
 const figure_height = 200.0
 const line_height = 20.0
 const letter_width = 9.1  // in a monospace font of size 15
+
+// The page is white, so the beams have the usual colors, whatever the ornament's are.
+const palette = Palette {}
 
 const highlights: List<Text> = [
   "#d7191c", "#1565d8", "#14873a", "#8e24aa", "#d97400", "#00838f", "#d81b8c", "#5d4037",
@@ -110,8 +113,8 @@ fn badges(tracks: [Track], pitch: Pitch) -> List<Html> {
   })
 }
 
-// What the key is about, and how the ornament was drawn.
-pub data Subject { design: Network, pitch: Pitch, palette: Palette }
+// What the key is about.
+pub data Subject { design: Network, pitch: Pitch }
 
 fn loop_alone(subject: Subject, steps: [Step]) -> Figure {
   var beams = Network {}
@@ -122,7 +125,7 @@ fn loop_alone(subject: Subject, steps: [Step]) -> Figure {
     }
   }
 
-  ornament.draw(picture.paint(beams, subject.pitch), subject.palette)
+  ornament.draw(picture.paint(beams, subject.pitch), palette)
 }
 
 fn captioned(figure: Figure, caption: Str, frame: Bounds) -> Html {
@@ -137,7 +140,7 @@ fn card(subject: Subject, family: Family, at: Spot) -> Card {
   frame = Bounds { left: at.x, top: at.y + 48.0, width: card_width / 2.0, height: figure_height }
   beside = Bounds { ..frame, left: frame.left + frame.width }
   drawn = loop_alone(subject, family.members[0].steps)
-  built = side_view.draw(family.members[0].steps, subject.pitch, subject.palette, highlight(family))
+  built = side_view.draw(family.members[0].steps, subject.pitch, palette, highlight(family))
   var baseline = frame.top + frame.height + line_height, sum = List<Html>()
   for line in wrapping.at_spaces(
     family.equation(),
@@ -183,7 +186,7 @@ fn least_on_map(size: F64) -> F64 {
   (hundredths * least_beam_width / svg.cube_edge).ceil() / 100.0
 }
 
-pub fn draw(subject: Subject, art: Figure, verdict: Verdict) -> Text {
+pub fn draw(subject: Subject, stencil: Stencil, verdict: Verdict) -> Text {
   var parts: List<Html> = [svg.label(report.headline(verdict), Spot { x: margin, y: 60.0 }, 26)]
   if verdict.is_impossible() {
     for i, line in explanation {
@@ -195,6 +198,7 @@ pub fn draw(subject: Subject, art: Figure, verdict: Verdict) -> Text {
   families = report.families(verdict)
   tracks = tracks_of(families)
   traced = tracks.reversed().map(track => traces(track, subject.pitch))
+  art = stencil.colored(palette)
   map = Figure {
     ..art,
     shapes: "<g opacity='0.25'>{art.shapes}</g>\n{traced}{badges(tracks, subject.pitch)}",

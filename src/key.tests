@@ -9,8 +9,7 @@ import ./samples
 
 // At a pitch of 10 a step is 100 pixels, so a traced corner is plainly nearest to its own joint.
 fn key_of(design: Network, pitch: Pitch = 10) -> Text {
-  art = ornament.draw(picture.paint(design, pitch), Palette {})
-  draw(Subject { design, pitch, palette: Palette {} }, art, verdict.judge(design))
+  draw(Subject { design, pitch }, Stencil.of(picture.paint(design, pitch)), verdict.judge(design))
 }
 
 fn nearest_point(spot: Spot) -> Point {
@@ -57,7 +56,7 @@ test "each shape of loop has a card with its sum" {
 fn expect_sound_key(design: Network, pitch: Pitch) {
   art = ornament.draw(picture.paint(design, pitch), Palette {})
   judged = verdict.judge(design)
-  image = draw(Subject { design, pitch, palette: Palette {} }, art, judged)
+  image = draw(Subject { design, pitch }, Stencil.of(picture.paint(design, pitch)), judged)
   expect audit.check_key(image, art.document("Beam ornament"), design, pitch)
     == report.summary(judged)
 }

@@ -9,7 +9,7 @@ import ./fitting { Count, Frame, Request }
 import ./key
 import ./moving
 import ./network { Network, Step }
-import ./ornament { Palette }
+import ./ornament { Palette, Stencil }
 import ./paper { Format, InkWidth, Margin, Measure }
 import ./picture
 import ./plane
@@ -312,23 +312,20 @@ fn run(options: Options) {
     if options.command is :generate(_) { judged.is_impossible() }
   }
 
-  // What's saved is that key, and the picture of that design.
+  // What's saved is that key, and the picture of that design in the colors that were asked for.
   claim before save_pair(_, ornament_svg, key_svg) {
-    any key.draw(subject, art, _) returned image {
+    any key.draw(subject, stencil, _) returned image {
       key_svg == image
         and (if options.paper is none {
-          ornament_svg == art.document("Beam ornament")
+          ornament_svg == stencil.colored(options.palette()).document("Beam ornament")
         } else {
           any poster.draw(painted, palette, _) returned sheet_svg {
             ornament_svg == sheet_svg
               and identical(painted, picture.paint(subject.design, subject.pitch))
-              and identical(palette, subject.palette)
+              and identical(palette, options.palette())
           }
         })
-        and identical(
-          art,
-          ornament.draw(picture.paint(subject.design, subject.pitch), subject.palette),
-        )
+        and identical(stencil, Stencil.of(picture.paint(subject.design, subject.pitch)))
     }
   }
 
@@ -372,15 +369,15 @@ fn run(options: Options) {
   prove if options.command is :generate(_) { space.has_impossible_loop(design) }
   judged = verdict.judge(design)
 
-  subject = key.Subject { design, pitch: options.length, palette: options.palette() }
-  art = ornament.draw(picture.paint(design, subject.pitch), subject.palette)
+  subject = key.Subject { design, pitch: options.length }
+  stencil = Stencil.of(picture.paint(design, subject.pitch))
   ornament_svg = if frame is some(fitted) {
-    poster.draw(picture.paint(design, subject.pitch), subject.palette, fitted)
+    poster.draw(picture.paint(design, subject.pitch), options.palette(), fitted)
   } else {
-    art.document("Beam ornament")
+    stencil.colored(options.palette()).document("Beam ornament")
   }
 
-  key_svg = key.draw(subject, art, judged)
+  key_svg = key.draw(subject, stencil, judged)
 
   // Links may have been made meanwhile, and on a disk that ignores case, a drawing that was just
   // saved as Key.svg is now key.svg too.

@@ -53,7 +53,7 @@ test "tones for dark paper don't vanish on the key" with scenarios {
   with_tool(() => {
     command = "draw triangle.txt --tones white white black --ink transparent -o art"
     expect run_command(command).exit_code == 0
-    expect reading.colors(saved("art/key.svg")) == ["#f6dfb2", "#e07a4f", "#355c73", "#14212b"]
+    expect reading.colors(saved("art/key.svg")) == audit.usual_colors
   })
 }
 
@@ -84,7 +84,7 @@ test "an option that's left out has the value that README.md gives" with scenari
       "generate --seed 1 --symmetry 3 --radius 5 --across 1 --down 1 --length 4 -o b"
     )
     expect saved("a/ornament.svg") == saved("b/ornament.svg")
-    expect reading.colors(saved("a/ornament.svg")) == ["#f6dfb2", "#e07a4f", "#355c73", "#14212b"]
+    expect reading.colors(saved("a/ornament.svg")) == audit.usual_colors
 
     expect run_command("draw triangle.txt --across 2 -o a").exit_code == 0
     expect run_command("draw triangle.txt --across 2 --gap 1 -o b").exit_code == 0

@@ -163,25 +163,44 @@ fn edges(picture: Picture) -> List<[Point; 2]> {
   })
 }
 
+// A picture's shapes as path data, before they have colors. The faces are in the order of the axes.
+pub type Stencil { faces: List<Text>, edges: Text, bounds: Bounds, places: svg.Places }
+
+pub fn Stencil.of(picture: Picture, places: svg.Places = 2) -> Stencil {
+  faces = Axis.all.map(face => {
+    outlines(picture, face).map(corners => svg.polygon(corners.map(Spot.of), places)).join("")
+  })
+
+  lines = edges(picture).map(ends => ends.map(Spot.of))
+  Stencil {
+    faces,
+    edges: lines.map(line => svg.polyline(line, places)).join(""),
+    bounds: Bounds.around(lines.flat_map(line => line), svg.cube_edge),
+    places,
+  }
+}
+
+pub fn Stencil.colored(self, palette: Palette, line_width: F64 = ink_width) -> Figure {
+  tones: List<Html> = Axis.all.map(face => {
+    """
+      <path class="{face.name}-faces" fill="{palette.tone(face).text()}" d="{@faces[Int(face)]}"/>
+
+      """
+  })
+
+  Figure {
+    shapes: """
+      {tones}<path class="edges" fill="none" stroke="{palette.ink.text()}" stroke-width="{svg.number(line_width, @places)}" d="{@edges}"/>
+      """,
+    bounds: @bounds,
+  }
+}
+
 pub fn draw(
   picture: Picture,
   palette: Palette,
   places: svg.Places = 2,
   line_width: F64 = ink_width,
 ) -> Figure {
-  tones: List<Html> = Axis.all.map(face => {
-    shapes = outlines(picture, face).map(corners => svg.polygon(corners.map(Spot.of), places))
-    """
-      <path class="{face.name}-faces" fill="{palette.tone(face).text()}" d="{shapes.join("")}"/>
-
-      """
-  })
-
-  lines = edges(picture).map(ends => ends.map(Spot.of))
-  Figure {
-    shapes: """
-      {tones}<path class="edges" fill="none" stroke="{palette.ink.text()}" stroke-width="{svg.number(line_width, places)}" d="{lines.map(line => svg.polyline(line, places)).join("")}"/>
-      """,
-    bounds: Bounds.around(lines.flat_map(line => line), svg.cube_edge),
-  }
+  Stencil.of(picture, places).colored(palette, line_width)
 }
