@@ -46,6 +46,7 @@
 - In the key, loops of different shapes run side by side where they share a beam. All of the traces
   get thinner if that takes more than three lanes. Copies of one shape share a lane.
 - On a key whose page has grown wider, the heading and the two columns of cards stay at the left.
+  A card doesn't grow, so a loop around a whole frame is a hairline there, and is read on the map.
 - No number on the key's map covers another, or as much as half of a loop. Numbers are smaller at
   `--length 3`, and wherever a loop has no room for one.
 - Where three beams cross without joining, the two lower ones follow the top one in the order x, y,

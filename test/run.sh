@@ -39,7 +39,13 @@ expect_text out 'Sheet 10000 x 10000 mm: 200 across, 200 down, beams 1.20 mm wid
 expect_text sheet/ornament.svg 'width="10000mm" height="10000mm"'
 cmp pixels/key.svg sheet/key.svg
 
-# So they do in the boldest ink that they allow, which is just under 2.5 of a beam's 10 pixels.
+# That key grows to hold its map, and it's also the key of the motif's drawing, in any colors.
+expect_text sheet/key.svg '<svg x="40" y="140" width="96000" '
+expect_exit 0 "$PROGRAM" generate --seed 5 --symmetry 6 --drawing five.txt -o five
+expect_exit 0 "$PROGRAM" draw five.txt --across 200 --down 200 --ink transparent -o five
+cmp pixels/key.svg five/key.svg
+
+# It's the same in the boldest ink that they allow, which is just under 2.5 of a beam's 10 pixels.
 expect_exit 0 "$PROGRAM" $largest --paper 10000x10000 --band 3000 --slack 3000 \
   --ink-width 0.3 -o bold
 expect_text bold/ornament.svg 'stroke-width="2.49'
@@ -55,6 +61,9 @@ test ! -e unmade
 
 expect_exit 0 "$PROGRAM" generate --radius 100 -o wide
 expect_text out 'Impossible: found'
+expect_exit 0 "$PROGRAM" generate --radius 100 --drawing wide.txt -o again
+expect_exit 0 "$PROGRAM" draw wide.txt -o again
+cmp wide/key.svg again/key.svg
 
 # A triangle of side 40 that's ruled into cells holds 40 * 42 * 81 / 8 triangles, in 40 sizes.
 awk 'BEGIN {
