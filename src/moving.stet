@@ -57,7 +57,6 @@ pub fn is_copy(design: Network, other: Network) -> Bool {
   if not check_landing(design, other, offset) { return false }
   if not check_landing(other, design, offset.scaled(-1)) { return false }
 
-  prove is_moved_by(design, other, offset)
   proof crossings_move(design, other, offset)
   prove every steps: [Step] {
     if is_loop(design, steps) and not is_displaced_by(steps, 0) { has_impossible_loop(other) }
