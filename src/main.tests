@@ -176,6 +176,20 @@ test "bridges can make a border impossible, though its motif could be built" wit
   })
 }
 
+test "a lone beam has no loops, and two of them bridged have two triangles" with scenarios {
+  with_tool(() => {
+    expect run_command("draw - -o art", input: "o---o\n")
+      == CommandResult { stdout: "Not impossible: there are no loops.\n" }
+    expect run_command("draw - --down 2 -o art", input: "o---o\n") == CommandResult {
+      stdout: """
+        Impossible: found 2 loops that can't close in space.
+        Loop 1, in 2 places: +1y +1x +1z = (1, 1, 1)
+
+        """,
+    }
+  })
+}
+
 fn center_of(points: [Point]) -> Point {
   Point { u: points.sum(at => at.u) / points.size, v: points.sum(at => at.v) / points.size }
 }
@@ -210,6 +224,15 @@ test "a mistake is explained, and nothing is written" with scenarios {
     expect run_command("draw triangle.txt -o a --length 2").exit_code == 2
     expect run_command("draw triangle.txt -o a --ink mud").exit_code == 2
     expect read_file("a/ornament.svg") is none
+  })
+}
+
+test "a sheet's options are checked before the drawing is read" with scenarios {
+  with_tool(() => {
+    expect run_command("draw - --margin 10 -o art", input: "o---o   o\n") == CommandResult {
+      exit_code: 2,
+      stderr: "beams: --margin, --band and --slack can only be given with --paper.\n",
+    }
   })
 }
 
@@ -412,6 +435,23 @@ test "so is a frame in which two bridges are as short and as far out" with scena
       "--across 2 --down 2 --gap 0",
     )
   )
+}
+
+test "where two bridges tie, a seed's border takes the one that its drawing gets" with scenarios {
+  with_tool(() => {
+    command = "generate --seed 396 --symmetry 2 --radius 4 --across 2 --down 2 --gap 0 -o art"
+    expect run_command(command) == CommandResult {
+      stdout: """
+        Impossible: found 28 loops that can't close in space.
+        Loop 1, in 4 places: +1x +2y +1x +2z = (2, 2, 2)
+        Loop 2, in 4 places: +2x +2y +2z = (2, 2, 2)
+        Loop 3, in 4 places: +1x +3y +1z -2y = (1, 1, 1)
+        Loop 4, in 12 places: +3x +3y +3z = (3, 3, 3)
+        Loop 5, in 4 places: +3y +3x +1z -1x -2y -1x = (1, 1, 1)
+
+        """,
+    }
+  })
 }
 
 test "the drawing can be saved in an output folder that isn't there yet" with scenarios {
@@ -1032,6 +1072,20 @@ test "bold or fine, the ink just touches the margin, and the sizes allow for it"
     ink = each<paper.Distance>(0.05, 1.5)
     options = "--paper A1 --margin 0 --ink-width {paper.shortest_text(ink)}"
     _ = run_on_sheet("draw triangle.txt", options, with_ink(sheet, ink))
+  })
+}
+
+test "ink that's exactly a quarter of a beam is printed" with scenarios {
+  with_tool(() => {
+    sheet = paper.Sheet { width: 242.5, height: 250, margin: 10, band: 110, slack: 70 }
+    options = "--paper 242.5x250 --across 2 --down 2 --band 110 --slack 70 --ink-width 2.5"
+    expect run_on_sheet("draw -", options, with_ink(sheet, 2.5), samples.triangle) == """
+      Sheet 242.5 x 250 mm: 2 across, 2 down, beams 10.00 mm wide.
+      Clear area 17.5 x 49.4 mm, centered.
+      Impossible: found 6 loops that can't close in space.
+      Loop 1, in 6 places: +2x +2y +2z = (2, 2, 2)
+
+      """
   })
 }
 

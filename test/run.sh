@@ -137,6 +137,13 @@ cmp triangle.txt links/mine.txt
 expect_exit 2 "$PROGRAM" draw missing -o art
 expect_text err 'no such file or folder'
 
+# If the verdict can't be printed, the pictures are still saved.
+if [ -c /dev/full ]; then
+  expect_exit 101 sh -c '"$PROGRAM" draw triangle.txt -o unprinted > /dev/full'
+  expect_text err 'standard output'
+  cmp art/key.svg unprinted/key.svg
+fi
+
 expect_exit 0 "$PROGRAM" --help
 expect_text out usage
 expect_text out '--ink-width MM'
