@@ -18,6 +18,7 @@ import ./report
 import ./rosette { Recipe, Symmetry }
 import ./space { is_displaced_by, is_loop }
 import ./verdict
+import ./saving
 
 // Sizes and counts stop at a million, which is far beyond any poster. The limit is only there to
 // keep coordinates from overflowing.
@@ -149,90 +150,12 @@ fn motif_for(command: Command) -> Network {
   }
 }
 
-// Why a run won't use the file that was named for a drawing, or one where a picture would go.
-type Refusal =
-  | taken(file: Text)
-  | named_like_picture(file: Text)
-  | same_as_picture(file: Text, picture: Text)
-  | link_at_picture(picture: Text)
-
-Refusal is Shown {
-  fn text(self) -> LogLine {
-    match self {
-      :taken(file) =>
-        "{file} holds something other than this drawing. Delete it, or pick another name."
-      :named_like_picture(file) =>
-        "{file} is named like one of the pictures. Give the drawing another name."
-      :same_as_picture(file, picture) => "{file} is {picture} under another name. Move the drawing to a file of its own, or pick another output folder."
-      :link_at_picture(picture) =>
-        "{picture} is a symbolic link. Remove it, or pick another output folder."
-    }
-  }
-}
-
 // The file that the drawing is read from or saved in, if there's one.
 fn Command.drawing_file(self) -> cli.File? {
   match self {
     :draw(source) => source.file()
     :generate(wanted) => wanted.drawing
   }
-}
-
-const ornament_name: Str = "ornament.svg"
-const key_name: Str = "key.svg"
-
-// The name goes in as data, so a save can't follow a link there, however late the link was made.
-fn picture_path(folder: Path, name: Str) -> Path { "{folder}/{name}" }
-
-// Refuses a run whose pictures would be saved through a link, or over its drawing.
-fn check_picture_files(folder: Path, drawing_file: cli.File?) {
-  for name in [ornament_name, key_name] {
-    path = picture_path(folder, name)
-    found = file_details.metadata(path, follow: false) else continue
-    if found.kind is :link { fail Refusal.link_at_picture(path.display()) }
-    if drawing_file is some(file) and io.is_same_file(file.path(), path) {
-      fail Refusal.same_as_picture(file.text(), path.display())
-    }
-  }
-}
-
-fn is_named_like_picture(path: Path) -> Bool {
-  path.name() is some(name) and (name.bytes == key_name.bytes or name.bytes == ornament_name.bytes)
-}
-
-// A run keeps the lock until it ends, so that one which is refused can't remove the folder from it.
-fn open_folder(folder: Path) -> io.Lock {
-  io.make_folders(folder)
-  io.lock("{folder}/")
-}
-
-fn holds(path: Path, text: Str) -> Bool {
-  found = io.stat(path) else return false
-  found.kind is :file and found.size == text.size and io.read(path) == text.bytes
-}
-
-// The folder comes before the drawing, which may be inside it.
-fn open_folder_with_drawing(folder: Path, file: cli.File, text: Str) -> io.Lock {
-  if io.exists(file.path()) and not holds(file.path(), text) { fail Refusal.taken(file.text()) }
-
-  is_new = not io.exists(folder)
-  lock = open_folder(folder)
-  io.save_new(file.path(), text) catch io.Error { reason: :exists, .. } {
-    // It may have been saved since we looked, or have a path such as FOLDER/../motif.txt.
-    if not holds(file.path(), text) {
-      if is_new { _ = io.remove_folder_if_empty(folder) }
-      fail Refusal.taken(file.text())
-    }
-  }
-
-  lock
-}
-
-// The old key goes first, so that a run which is cut short can't leave it beside a new ornament.
-fn save_pair(folder: Path, ornament_svg: Str, key_svg: Str) {
-  io.remove(picture_path(folder, key_name))
-  io.save(picture_path(folder, ornament_name), ornament_svg)
-  io.save(picture_path(folder, key_name), key_svg)
 }
 
 // A count that's left out is 1, unless there's a sheet to choose it for.
@@ -313,7 +236,7 @@ fn run(options: Options) {
   }
 
   // What's saved is that key, and the picture of that design in the colors that were asked for.
-  claim before save_pair(_, ornament_svg, key_svg) {
+  claim before saving.save_pair(_, ornament_svg, key_svg) {
     any key.draw(subject, stencil, _) returned image {
       key_svg == image
         and (if options.paper is none {
@@ -336,29 +259,25 @@ fn run(options: Options) {
     io.lock,
     io.save_new,
     io.remove_folder_if_empty,
-    save_pair,
+    saving.save_pair,
   ]
 
   // No file is saved until the output folder is there.
   claim before io.save(_, _) { io.make_folders(options.folder()) returned _ }
   claim before io.save_new(_, _) { io.make_folders(options.folder()) returned _ }
 
-  drawing_file = options.command.drawing_file()
-  if drawing_file is some(file) and is_named_like_picture(file.path()) {
-    fail Refusal.named_like_picture(file.text())
-  }
-
   folder = options.folder()
-  check_picture_files(folder, drawing_file)
+  drawing_file = options.command.drawing_file()
+  saving.check_files(folder, drawing_file)
 
   request = options.request()
   motif = motif_for(options.command)
   frame: Frame? = if request is some(wanted) { frame_for(motif, wanted) } else { none }
 
   _lock = if options.command is :generate(wanted) and wanted.drawing is some(file) {
-    open_folder_with_drawing(folder, file, drawing.write(motif))
+    saving.open_folder_with_drawing(folder, file, drawing.write(motif))
   } else {
-    open_folder(folder)
+    saving.open_folder(folder)
   }
 
   layout = frame?.layout
@@ -379,10 +298,7 @@ fn run(options: Options) {
 
   key_svg = key.draw(subject, stencil, judged)
 
-  // Links may have been made meanwhile, and on a disk that ignores case, a drawing that was just
-  // saved as Key.svg is now key.svg too.
-  check_picture_files(folder, drawing_file)
-  save_pair(folder, ornament_svg, key_svg)
+  saving.save_pictures(folder, drawing_file, ornament_svg, key_svg)
   if frame is some(fitted) { Console.print(fitted.summary()) }
   Console.print(report.summary(judged))
 }
@@ -392,7 +308,7 @@ fn main() -> u8 {
   run(options) catch e {
     return match e {
       DrawingError(mistake) => io.report(1, "beams: {mistake}")
-      Refusal(refusal) => io.report(2, "beams: {refusal}")
+      saving.Refusal(refusal) => io.report(2, "beams: {refusal}")
       Misfit(misfit) => io.report(2, "beams: {misfit.message}")
       io.Error(failure) => io.report(2, "beams: {failure}")
     }
