@@ -7,8 +7,10 @@ import sim
 import tasks
 import ./audit
 import ./grid { Point }
+import ./paper { InkWidth }
 import ./printing
 import ./reading
+import ./rosette { Symmetry }
 import ./samples { SmallGap, SmallPitch, SmallRadius }
 
 fn with_tool(scene: fn()) {
