@@ -10,15 +10,12 @@ part proofs/fitting
 import ./border { Layout }
 import ./grid { Extent }
 import ./network { Network }
-import ./ornament
 import ./paper { Distance, Sheet }
 import ./picture { Pitch }
-import ./svg
 
 const beam_width = 1_000_000_000_000
 const column_width = beam_width / 2
 const row_height = units_of(0.75.sqrt())
-const usual_ink = units_of(ornament.ink_width / svg.cube_edge)
 
 fn units_of(beams: F64) -> Int {
   (beams * F64(beam_width)).round().to_int() else panic("it's less than a beam's width")
@@ -39,7 +36,7 @@ pub data Span {
 // The frame's width and its height. A joint's cube reaches two columns and a row from its middle.
 fn spans(extent: Extent, layout: Layout, request: Request) -> (Span, Span) {
   pitch = request.pitch
-  scaled_ink = if request.sheet.ink_width is none { usual_ink } else { 0 }
+  scaled_ink = request.sheet.ink.scaled_percent() * (beam_width / 100)
   (rightward, downward) = border.periods(extent, layout.gap)
   width = (i128(extent.right - extent.left) * pitch + 4) * column_width + scaled_ink
   height = (i128(extent.bottom - extent.top) * pitch + 2) * row_height + scaled_ink
@@ -60,7 +57,7 @@ fn Scale.is_below(self, other: Scale) -> Bool { @paper * other.art < other.paper
 pub data Frame { sheet: Sheet, layout: Layout, wide: Span, high: Span, scale: Scale }
 
 // What ink that isn't scaled adds to a frame, or to one of its sides: half a line at each end.
-fn fixed_ink(sheet: Sheet) -> Int { (sheet.ink_width?.length else 0).units }
+fn fixed_ink(sheet: Sheet) -> Int { sheet.ink.fixed_width().units }
 
 // The length that's left for a span between the margins, along an edge of the sheet.
 fn room(sheet: Sheet, edge: Distance) -> Int { (edge - sheet.margin * 2).units - fixed_ink(sheet) }

@@ -1,6 +1,6 @@
 import ./drawing
 import ./reading
-import ./samples { InkHundredths, SmallGap, SmallPitch, random_request, request_for, with_ink }
+import ./samples { InkHundredths, SmallGap, SmallPitch, random_request, request_for }
 import ./ornament
 import ./svg
 
@@ -30,7 +30,7 @@ test "a frame that's exactly at its band fits, and an exact clear area isn't rou
 // Without ink, that frame is 22 beams wide and its sides are 10 thick. So with 222 mm between the
 // margins and 2 mm of ink, a beam is just 10 mm wide, and the frame reaches just 102 mm inward.
 fn two_across_in_ink(band: Str, ink: Str) -> Frame? {
-  request = with_ink(request_for("242x250", band: band, slack: "70"), ink)
+  request = request_for("242x250", band: band, slack: "70", ink: ink)
   triangle_frame(Request { ..request, across: 2, down: 2 })
 }
 
@@ -45,7 +45,7 @@ test "ink of a given width counts toward the margin, the band and the clear area
 
 test "ink may be a quarter of a beam's width before rounding, and no more" {
   for (size, is_swamped) in [("242.5x250", false), ("242.4x250", true)] {
-    request = with_ink(request_for(size, band: "110", slack: "70"), "2.5")
+    request = request_for(size, band: "110", slack: "70", ink: "2.5")
     frame = triangle_frame(Request { ..request, across: 2, down: 2 }) else panic("it fits")
     expect frame.beam_width() == 10 and frame.is_swamped() == is_swamped
   }
@@ -69,10 +69,9 @@ test "the counts go from 2 to 200" {
 }
 
 test "the largest sheet, gap and length don't overflow" {
-  request = Request { ..request_for("10000x10000", "0"), gap: 1_000_000, pitch: 1_000_000 }
+  sized = request_for("10000x10000", "0", ink: each("", "5"))
+  request = Request { ..sized, gap: 1_000_000, pitch: 1_000_000 }
   expect triangle_frame(request)?.layout == Layout { across: 7, down: 8, gap: 1_000_000 }
-  expect triangle_frame(with_ink(request, "5"))?.layout
-    == Layout { across: 7, down: 8, gap: 1_000_000 }
 }
 
 // The width and height of a design in beam widths, as they're read from its picture. They include
@@ -81,7 +80,7 @@ fn drawn_size(design: Network, request: Request) -> [F64; 2] {
   image = ornament.draw(picture.paint(design, request.pitch), ornament.Palette {}).document("")
   stroke = reading.numbers(reading.attribute(image, "stroke-width"))[0]
   ends = reading.inked(image).keys().flat_map(link => [link.from, link.to()]).map(svg.Spot.of)
-  bounds = svg.Bounds.around(ends, if request.sheet.ink_width is none { stroke / 2.0 } else { 0.0 })
+  bounds = svg.Bounds.around(ends, if request.sheet.ink is :usual { stroke / 2.0 } else { 0.0 })
   [bounds.width / 10.0, bounds.height / 10.0]
 }
 
@@ -92,7 +91,7 @@ fn model_choice(motif: Network, request: Request) -> Modeled? {
   Request { sheet, gap, .. } = request
   one = drawn_size(motif, request)
   two = drawn_size(border.repeat(motif, Layout { across: 2, down: 2, gap }), request)
-  ink = F64(sheet.ink_width?.length else 0)
+  ink = if sheet.ink is :given(width) { F64(width.length) } else { 0.0 }
   edges = [F64(sheet.width), F64(sheet.height)]
   (margin, band, slack) = (F64(sheet.margin), F64(sheet.band), F64(sheet.slack))
   var fitting = List<Modeled>()
@@ -147,6 +146,6 @@ test "so they are with ink of any width" (
   pitch: SmallPitch,
   ink: InkHundredths,
 ) {
-  request = with_ink(random_request(seed, gap, pitch), samples.ink_text(ink))
+  request = random_request(seed, gap, pitch, samples.ink_in_hundredths(ink))
   expect_modeled_choice(samples.scribble(seed), request)
 }

@@ -7,11 +7,11 @@ import sim
 import tasks
 import ./audit
 import ./grid { Point }
-import ./paper { InkWidth }
+import ./paper
 import ./printing
 import ./reading
 import ./rosette { Symmetry }
-import ./samples { SmallGap, SmallPitch, SmallRadius }
+import ./samples { SmallGap, SmallPitch, SmallRadius, given_ink }
 
 fn with_tool(scene: fn()) {
   files = [
@@ -1019,15 +1019,16 @@ test "a frame that doesn't fit leaves no drawing behind" with scenarios {
   })
 }
 
-fn with_ink(sheet: paper.Sheet, length: paper.Distance) -> paper.Sheet {
-  paper.Sheet { ..sheet, ink_width: InkWidth { length } }
-}
-
 test "the artist chooses the width of the ink" with scenarios {
   with_tool(() => {
     sheet = paper.Sheet { width: 594, height: 841, margin: 10, band: 74.25, slack: 5.94 }
     options = "--paper A1 --ink-width 0.35"
-    expect run_on_sheet("draw -", options, with_ink(sheet, 0.35), samples.triangle) == """
+    expect run_on_sheet(
+      "draw -",
+      options,
+      paper.Sheet { ..sheet, ink: given_ink("0.35") },
+      samples.triangle,
+    ) == """
       Sheet 594 x 841 mm: 8 across, 10 down, beams 6.10 mm wide.
       Clear area 451.2 x 707.8 mm, centered.
       Impossible: found 51 loops that can't close in space.
@@ -1042,7 +1043,12 @@ test "ink of a given width keeps its color" with scenarios {
   with_tool(() => {
     sheet = paper.Sheet { width: 594, height: 420, margin: 15, band: 80, slack: 4.2 }
     options = "--paper 594x420 --margin 15 --band 80 --ink-width 0.22"
-    expect run_on_sheet("draw - --ink black", options, with_ink(sheet, 0.22), samples.star) == """
+    expect run_on_sheet(
+      "draw - --ink black",
+      options,
+      paper.Sheet { ..sheet, ink: given_ink("0.22") },
+      samples.star,
+    ) == """
       Sheet 594 x 420 mm: 9 across, 5 down, beams 3.95 mm wide.
       Clear area 449.8 x 266.4 mm, centered.
       Impossible: found 48 loops that can't close in space.
@@ -1057,7 +1063,10 @@ test "a generated motif takes an ink width too" with scenarios {
   with_tool(() => {
     sheet = paper.Sheet { width: 420, height: 594, margin: 10, band: 52.5, slack: 4.2 }
     recipe = "generate --seed 3 --symmetry 6 --radius 3 --length 3"
-    expect run_on_sheet(recipe, "--paper A2 --ink-width 0.25", with_ink(sheet, 0.25)) == """
+    expect run_on_sheet(recipe, "--paper A2 --ink-width 0.25", paper.Sheet {
+      ..sheet,
+      ink: given_ink("0.25"),
+    }) == """
       Sheet 420 x 594 mm: 8 across, 9 down, beams 4.19 mm wide.
       Clear area 305.8 x 471.8 mm, centered.
       Impossible: found 240 loops that can't close in space.
@@ -1071,9 +1080,9 @@ test "a generated motif takes an ink width too" with scenarios {
 test "bold or fine, the ink just touches the margin, and the sizes allow for it" with scenarios {
   with_tool(() => {
     sheet = paper.Sheet { width: 594, height: 841, margin: 0, band: 74.25, slack: 5.94 }
-    ink = each<paper.Distance>(0.05, 1.5)
-    options = "--paper A1 --margin 0 --ink-width {paper.shortest_text(ink)}"
-    _ = run_on_sheet("draw triangle.txt", options, with_ink(sheet, ink))
+    ink = each("0.05", "1.5")
+    options = "--paper A1 --margin 0 --ink-width {ink}"
+    _ = run_on_sheet("draw triangle.txt", options, paper.Sheet { ..sheet, ink: given_ink(ink) })
   })
 }
 
@@ -1081,7 +1090,12 @@ test "ink that's exactly a quarter of a beam is printed" with scenarios {
   with_tool(() => {
     sheet = paper.Sheet { width: 242.5, height: 250, margin: 10, band: 110, slack: 70 }
     options = "--paper 242.5x250 --across 2 --down 2 --band 110 --slack 70 --ink-width 2.5"
-    expect run_on_sheet("draw -", options, with_ink(sheet, 2.5), samples.triangle) == """
+    expect run_on_sheet(
+      "draw -",
+      options,
+      paper.Sheet { ..sheet, ink: given_ink("2.5") },
+      samples.triangle,
+    ) == """
       Sheet 242.5 x 250 mm: 2 across, 2 down, beams 10.00 mm wide.
       Clear area 17.5 x 49.4 mm, centered.
       Impossible: found 6 loops that can't close in space.

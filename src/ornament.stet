@@ -8,12 +8,15 @@ import markup
 import ./filling { Cell, cell_of, crossing, crossings, follows_grid, layers }
 import ./grid { Axis, Direction, Point }
 import ./network { Link, Step }
+import ./paper { Ink }
 import ./picture { Picture, Triangle }
 import ./space
 import ./svg { Bounds, Figure, Spot }
 
-// The usual width of a line of ink, in pixels. Half of it lies outside the edge that it marks.
-pub const ink_width = 0.6
+// The part of a line's width that's scaled with the beams, in pixels.
+pub fn scaled_width(ink: Ink) -> F64 { F64(ink.scaled_percent()) * svg.cube_edge / 100.0 }
+
+const usual_line_width = scaled_width(:usual)
 
 pub data Palette {
   light: Color = colors.rgb(0xf6, 0xdf, 0xb2),
@@ -180,7 +183,8 @@ pub fn Stencil.of(picture: Picture, places: svg.Places = 2) -> Stencil {
   }
 }
 
-pub fn Stencil.colored(self, palette: Palette, line_width: F64 = ink_width) -> Figure {
+// The width of a line is in pixels, and half of it lies outside the edge that it marks.
+pub fn Stencil.colored(self, palette: Palette, line_width: F64 = usual_line_width) -> Figure {
   tones: List<Html> = Axis.all.map(face => {
     """
       <path class="{face.name}-faces" fill="{palette.tone(face).text()}" d="{@faces[Int(face)]}"/>
@@ -200,7 +204,7 @@ pub fn draw(
   picture: Picture,
   palette: Palette,
   places: svg.Places = 2,
-  line_width: F64 = ink_width,
+  line_width: F64 = usual_line_width,
 ) -> Figure {
   Stencil.of(picture, places).colored(palette, line_width)
 }

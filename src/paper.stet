@@ -89,35 +89,61 @@ pub Format is FromText {
   }
 }
 
+// How wide the edges print. A line's width is the sum of a part that's scaled with the beams and a
+// part that's fixed, so the code that measures or draws it needn't ask which ink it has.
+pub type Ink = usual | given(InkWidth)
+
+// The scaled part, as a percentage of a beam's width.
+pub fn Ink.scaled_percent(self) -> Int {
+  match self {
+    :usual => 6
+    :given(_) => 0
+  }
+}
+
+pub fn Ink.fixed_width(self) -> Distance {
+  match self {
+    :usual => 0
+    :given(width) => width.length
+  }
+}
+
 pub data Sheet {
   width: Distance,
   height: Distance,
-  margin: Distance,             // the blank edge all round
-  band: Distance,               // how far inward from the margin the frame may reach
-  slack: Distance,              // how far short of the margin the frame may stop
-  ink_width: InkWidth? = none,  // with none, the ink grows with the beams
+  margin: Distance,  // the blank edge all round
+  band: Distance,    // how far inward from the margin the frame may reach
+  slack: Distance,   // how far short of the margin the frame may stop
+  ink: Ink = :usual,
 }
   where (margin + band) * 2 < min(width, height)
-    and margin * 2 + (ink_width?.length else 0) < min(width, height)
+    and margin * 2 + ink.fixed_width() < min(width, height)
 
-// There's no such sheet if the ink alone would fill it from margin to margin.
-pub fn Sheet.with_ink(self, ink_width: InkWidth?) -> Sheet? {
-  if @margin * 2 + (ink_width?.length else 0) >= min(@width, @height) { return none }
-  Sheet { ..self, ink_width }
-}
+pub type SheetError =
+  | no_middle  // the margin and the band reach the middle of the sheet
+  | all_ink    // one line of ink would fill it from margin to margin
 
-// Fills in the defaults. There's no sheet if the margin and the band would leave it no middle.
-pub fn Format.sheet(self, margin: Margin?, band: Measure?, slack: Measure?) -> Sheet? {
+// Fills in the defaults.
+pub fn Format.sheet(
+  self,
+  margin: Margin?,
+  band: Measure?,
+  slack: Measure?,
+  ink_width: InkWidth?,
+) -> Sheet {
   (width, height) = (@width.length, @height.length)
   shorter = min(width, height)
   blank = margin?.length else 10
   reach = band?.length else shorter.div(8, :floor)
-  if (blank + reach) * 2 >= shorter { return none }
+  ink: Ink = if ink_width is some(given) { :given(given) } else { :usual }
+  if (blank + reach) * 2 >= shorter { fail SheetError.no_middle }
+  if blank * 2 + ink.fixed_width() >= shorter { fail SheetError.all_ink }
   Sheet {
     width,
     height,
     margin: blank,
     band: reach,
     slack: slack?.length else shorter.div(100, :floor),
+    ink,
   }
 }

@@ -1,7 +1,4 @@
-fn sheet_of(size: Str, margin: Str = "", band: Str = "", slack: Str = "") -> Sheet? {
-  format = Format.read(size) else panic("not a size")
-  format.sheet(Margin.read(margin), Measure.read(band), Measure.read(slack))
-}
+import ./samples { sheet_of }
 
 test "each A size is upright, and is half of the one before" {
   var (width, height) = (841, 1189)
@@ -77,16 +74,17 @@ test "the default band and slack are exact shares of the shorter side" {
 }
 
 test "ink has to be narrower than the room between the margins" {
-  sheet = sheet_of(each("25x300", "300x25"), band: "1") else panic("it has a middle")
-  expect sheet.with_ink(none) == sheet
-  expect sheet.with_ink(InkWidth.read("4.99"))
-    == Sheet { ..sheet, ink_width: InkWidth { length: 4.99 } }
-  expect sheet.with_ink(InkWidth.read("5")) is none
+  size = each("25x300", "300x25")
+  usual = sheet_of(size, band: "1")
+  expect usual.ink == :usual
+  expect sheet_of(size, band: "1", ink: "4.99")
+    == Sheet { ..usual, ink: :given(InkWidth { length: 4.99 }) }
+  expect sheet_of(size, band: "1", ink: "5") fails :all_ink
 }
 
 test "the margin and the band together stay under half of the shorter side" {
   size = each("200x300", "300x200")
-  expect sheet_of(size, "20", "79.9") is not none and sheet_of(size, "20", "80") is none
-  expect sheet_of(size, "74.9") is not none and sheet_of(size, "75") is none
-  expect sheet_of(size, band: "89.9") is not none and sheet_of(size, band: "90") is none
+  expect sheet_of(size, "20", "79.9") succeeds and sheet_of(size, "20", "80") fails :no_middle
+  expect sheet_of(size, "74.9") succeeds and sheet_of(size, "75") fails :no_middle
+  expect sheet_of(size, band: "89.9") succeeds and sheet_of(size, band: "90") fails :no_middle
 }

@@ -10,12 +10,8 @@ const places = 6
 
 // The ornament keeps its own coordinates, and the view is widened to the edges of the sheet.
 pub fn draw(picture: Picture, palette: Palette, frame: Frame) -> Text {
-  line_width = if frame.sheet.ink_width is some(ink) {
-    frame.in_beams(ink.length) * svg.cube_edge
-  } else {
-    ornament.ink_width
-  }
-
+  ink = frame.sheet.ink
+  line_width = ornament.scaled_width(ink) + frame.in_beams(ink.fixed_width()) * svg.cube_edge
   art = ornament.draw(picture, palette, places, line_width)
   width = frame.in_beams(frame.sheet.width) * svg.cube_edge
   height = frame.in_beams(frame.sheet.height) * svg.cube_edge

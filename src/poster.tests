@@ -4,7 +4,7 @@ import ./fitting { Request }
 import ./network { Network }
 import ./printing
 import ./reading
-import ./samples { InkHundredths, SmallGap, SmallPitch, request_for, with_ink }
+import ./samples { InkHundredths, SmallGap, SmallPitch, request_for }
 
 fn check_poster(motif: Network, request: Request, frame: Frame) {
   design = border.repeat(motif, frame.layout)
@@ -32,14 +32,14 @@ test "it does so with ink of any width, which prints as it was given" (
 ) {
   set_time_limit(120s)
   motif = samples.scribble(seed)
-  request = with_ink(samples.random_request(seed, gap, pitch), samples.ink_text(ink))
+  request = samples.random_request(seed, gap, pitch, samples.ink_in_hundredths(ink))
   if fitting.choose(motif, request) is some(frame) { check_poster(motif, request, frame) }
 }
 
 test "the finest and the boldest ink are exact, even where beams are over a meter wide" {
   motif = drawing.parse(each(samples.triangle, "o---o", "o\n \\\n  o"))
-  widest = Request { ..request_for("10000x10000", "0", "4999.9", "4999.9"), gap: 0, pitch: 3 }
-  request = with_ink(widest, each("0.05", "0.07", "5"))
+  widest = request_for("10000x10000", "0", "4999.9", "4999.9", ink: each("0.05", "0.07", "5"))
+  request = Request { ..widest, gap: 0, pitch: 3 }
   check_poster(motif, request, fitting.choose(motif, request) else panic("a frame fits"))
 }
 

@@ -3,7 +3,7 @@ import random
 import ./fitting { Count, Request }
 import ./grid { Axis, Point }
 import ./network { Link, Network }
-import ./paper { Format, InkWidth, Margin, Measure, Millimeters, Sheet }
+import ./paper { Format, Ink, InkWidth, Margin, Measure, Millimeters, Sheet }
 
 pub const triangle: Str = embed "../examples/triangle.txt"
 pub const window: Str = embed "../examples/window.txt"
@@ -43,25 +43,47 @@ pub fn shifted(part: Network, offset: Point) -> Network {
   }
 }
 
-pub fn request_for(size: Str, margin: Str = "", band: Str = "", slack: Str = "") -> Request {
-  sheet = Format.read(size)?.sheet(Margin.read(margin), Measure.read(band), Measure.read(slack))
-    else panic("not a sheet")
-  Request { sheet, across: none, down: none, gap: 1, pitch: 4 }
+fn ink_width_of(text: Str) -> InkWidth { InkWidth.read(text) else panic("not an ink width") }
+
+pub fn given_ink(width: Str) -> Ink { :given(ink_width_of(width)) }
+
+// Reads a sheet as the command line would. An option that's empty is left out.
+pub fn sheet_of(
+  size: Str,
+  margin: Str = "",
+  band: Str = "",
+  slack: Str = "",
+  ink: Str = "",
+) -> Sheet {
+  format = Format.read(size) else panic("not a size")
+  ink_width = if ink.is_empty() { none } else { ink_width_of(ink) }
+  format.sheet(Margin.read(margin), Measure.read(band), Measure.read(slack), ink_width)
 }
 
-pub fn with_ink(request: Request, width: Str) -> Request {
-  ink = InkWidth.read(width) else panic("not an ink width")
-  Request { ..request, sheet: request.sheet.with_ink(ink) else panic("it fills the sheet") }
+pub fn request_for(
+  size: Str,
+  margin: Str = "",
+  band: Str = "",
+  slack: Str = "",
+  ink: Str = "",
+) -> Request {
+  Request {
+    sheet: sheet_of(size, margin, band, slack, ink),
+    across: none,
+    down: none,
+    gap: 1,
+    pitch: 4,
+  }
 }
 
 pub type InkHundredths = Int where 5 <= it <= 500
 
-pub fn ink_text(hundredths: InkHundredths) -> Text {
-  "{hundredths / 100}.{(hundredths % 100).zero_pad(2)}"
+pub fn ink_in_hundredths(hundredths: InkHundredths) -> Ink {
+  :given(InkWidth { length: Millimeters.units(100 * hundredths) })
 }
 
 // The lengths are in proportion to each other, so that a frame fits about as often as not.
-pub fn random_request(seed: Int, gap: SmallGap, pitch: SmallPitch) -> Request {
+pub fn random_request(seed: Int, gap: SmallGap, pitch: SmallPitch, ink: Ink = :usual) -> Request {
   var rng = random.new(seed)
   shorter = 100 + rng.below(30_000)
   longer = shorter + rng.below(2 * shorter)
@@ -72,6 +94,7 @@ pub fn random_request(seed: Int, gap: SmallGap, pitch: SmallPitch) -> Request {
     margin: Millimeters.units(1000 * rng.below(shorter / 10)),
     band: Millimeters.units(1000 * (1 + rng.below(shorter / [3, 30][rng.below(2)]))),
     slack: Millimeters.units(1000 * (1 + rng.below(shorter / [5, 100][rng.below(2)]))),
+    ink,
   }
 
   across = if rng.chance(0.25) { Count.of(2 + rng.below(30)) } else { none }

@@ -2,17 +2,17 @@
 import ./command_line { Copies, Options }
 import ./fitting { Count, Frame, Request }
 import ./network { Network }
-import ./paper
+import ./paper { Ink }
 
 // Why a run can't put a frame on a sheet.
-pub table Misfit | message: LogLine {
-  no_paper       | "--margin, --band and --slack can only be given with --paper."
-  bad_count      | "with --paper, --across and --down have to be from 2 to 200."
-  no_middle      | "--margin and --band together have to be less than half of the sheet's shorter side."
-  no_frame       | "no frame fits this sheet. Try a larger --band or --slack."
-  stray_ink      | "--ink-width can only be given with --paper."
-  ink_misfit     | "no frame fits this sheet with this --ink-width. Try a larger --band or --slack."
-  wide_ink       | "--ink-width is more than a quarter of a beam's width. Try finer ink."
+pub table Misfit   | message: LogLine {
+  no_paper         | "--margin, --band and --slack can only be given with --paper."
+  no_paper_for_ink | "--ink-width can only be given with --paper."
+  bad_count        | "with --paper, --across and --down have to be from 2 to 200."
+  no_middle        | "--margin and --band together have to be less than half of the sheet's shorter side."
+  no_frame         | "no frame fits this sheet. Try a larger --band or --slack."
+  no_frame_for_ink | "no frame fits this sheet with this --ink-width. Try a larger --band or --slack."
+  wide_ink         | "--ink-width is more than a quarter of a beam's width. Try finer ink."
 }
 
 fn count_on_paper(given: Copies?) -> Count? {
@@ -22,9 +22,13 @@ fn count_on_paper(given: Copies?) -> Count? {
 
 pub spec fn is_asked_for(request: Request, options: Options) -> Bool {
   options.paper is some(format)
-    and format.sheet(options.margin, options.band, options.slack)
-      == paper.Sheet { ..request.sheet, ink_width: none }
-    and request.sheet.ink_width == options.ink_width
+    and format.sheet(options.margin, options.band, options.slack, options.ink_width) returns sheet
+    and request.sheet == sheet
+    and (if sheet.ink is :given(width) {
+      options.ink_width == width
+    } else {
+      options.ink_width is none
+    })
     and request.across == options.across
     and request.down == options.down
     and request.gap == options.gap
@@ -38,13 +42,19 @@ pub fn request_for(options: Options) -> Request? {
       fail Misfit.no_paper
     }
 
-    if options.ink_width is not none { fail Misfit.stray_ink }
+    if options.ink_width is not none { fail Misfit.no_paper_for_ink }
     return none
   }
 
-  sheet = format.sheet(options.margin, options.band, options.slack) else fail Misfit.no_middle
+  sheet = format.sheet(options.margin, options.band, options.slack, options.ink_width) catch e {
+    fail match e {
+      :no_middle => Misfit.no_middle
+      :all_ink => Misfit.wide_ink
+    }
+  }
+
   Request {
-    sheet: sheet.with_ink(options.ink_width) else fail Misfit.wide_ink,
+    sheet,
     across: count_on_paper(options.across),
     down: count_on_paper(options.down),
     gap: options.gap,
@@ -52,12 +62,16 @@ pub fn request_for(options: Options) -> Request? {
   }
 }
 
-// The chosen frame has the widest beams that fit, so if the ink swamps it, no other would do.
-pub fn frame_for(motif: Network, request: Request) -> Frame {
-  frame = fitting.choose(motif, request) else {
-    fail if request.sheet.ink_width is none { Misfit.no_frame } else { Misfit.ink_misfit }
-  }
+// If no frame fits, the message names --ink-width just if that was given.
+table no_frame_in(ink: Ink) -> Misfit {
+  :usual    => :no_frame
+  :given(_) => :no_frame_for_ink
+}
 
+pub fn frame_for(motif: Network, request: Request) -> Frame {
+  frame = fitting.choose(motif, request) else fail no_frame_in(request.sheet.ink)
+
+  // The chosen frame has the widest beams that fit, so if the ink swamps it, no other would do.
   if frame.is_swamped() { fail Misfit.wide_ink }
   frame
 }

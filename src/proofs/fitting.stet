@@ -6,7 +6,7 @@ spec fn scaled(frame: Frame, distance: Distance) -> Int { 2 * frame.scale.art * 
 
 // How far ink of a given width spreads to each side of an edge. The usual ink is in the spans.
 spec fn spread(frame: Frame) -> Int {
-  if frame.sheet.ink_width is some(ink) { frame.scale.art * ink.length.units } else { 0 }
+  if frame.sheet.ink is :given(width) { frame.scale.art * width.length.units } else { 0 }
 }
 
 // Where the ink of a centered frame begins, and where it ends.
