@@ -1,7 +1,7 @@
 import ./drawing
+import ./ornament { Palette, Stencil }
 import ./reading
 import ./samples { InkHundredths, SmallGap, SmallPitch, random_request, request_for }
-import ./ornament
 import ./svg
 
 fn triangle_frame(request: Request) -> Frame? { choose(drawing.parse(samples.triangle), request) }
@@ -77,7 +77,7 @@ test "the largest sheet, gap and length don't overflow" {
 // The width and height of a design in beam widths, as they're read from its picture. They include
 // the ink, unless the sheet has a width of its own for that.
 fn drawn_size(design: Network, request: Request) -> [F64; 2] {
-  image = ornament.draw(picture.paint(design, request.pitch), ornament.Palette {}).document("")
+  image = Stencil.of(design, request.pitch).colored(Palette {}).document("")
   stroke = reading.numbers(reading.attribute(image, "stroke-width"))[0]
   ends = reading.inked(image).keys().flat_map(link => [link.from, link.to()]).map(svg.Spot.of)
   bounds = svg.Bounds.around(ends, if request.sheet.ink is :usual { stroke / 2.0 } else { 0.0 })

@@ -113,19 +113,16 @@ fn badges(tracks: [Track], pitch: Pitch) -> List<Html> {
   })
 }
 
-// What the key is about.
-pub data Subject { design: Network, pitch: Pitch }
-
-fn loop_alone(subject: Subject, steps: [Step]) -> Figure {
+fn loop_alone(stencil: Stencil, steps: [Step]) -> Figure {
   var beams = Network {}
   for step in steps {
     beams.links.add(step.link())
-    if subject.design.overpasses.get(step.from) is some(on_top) {
+    if stencil.design.overpasses.get(step.from) is some(on_top) {
       beams.overpasses[step.from] = on_top
     }
   }
 
-  ornament.draw(picture.paint(beams, subject.pitch), palette)
+  Stencil.of(beams, stencil.pitch).colored(palette)
 }
 
 fn captioned(figure: Figure, caption: Str, frame: Bounds) -> Html {
@@ -136,11 +133,11 @@ fn captioned(figure: Figure, caption: Str, frame: Bounds) -> Html {
 
 data Card { shapes: Html, bottom: F64 }
 
-fn card(subject: Subject, family: Family, at: Spot) -> Card {
+fn card(stencil: Stencil, family: Family, at: Spot) -> Card {
   frame = Bounds { left: at.x, top: at.y + 48.0, width: card_width / 2.0, height: figure_height }
   beside = Bounds { ..frame, left: frame.left + frame.width }
-  drawn = loop_alone(subject, family.members[0].steps)
-  built = side_view.draw(family.members[0].steps, subject.pitch, palette, highlight(family))
+  drawn = loop_alone(stencil, family.members[0].steps)
+  built = side_view.draw(family.members[0].steps, stencil.pitch, palette, highlight(family))
   var baseline = frame.top + frame.height + line_height, sum = List<Html>()
   for line in wrapping.at_spaces(
     family.equation(),
@@ -186,7 +183,7 @@ fn least_on_map(size: F64) -> F64 {
   (hundredths * least_beam_width / svg.cube_edge).ceil() / 100.0
 }
 
-pub fn draw(subject: Subject, stencil: Stencil, verdict: Verdict) -> Text {
+pub fn draw(stencil: Stencil, verdict: Verdict) -> Text {
   var parts: List<Html> = [svg.label(report.headline(verdict), Spot { x: margin, y: 60.0 }, 26)]
   if verdict.is_impossible() {
     for i, line in explanation {
@@ -197,11 +194,11 @@ pub fn draw(subject: Subject, stencil: Stencil, verdict: Verdict) -> Text {
   // The shortest loops are traced last, so that they're on top.
   families = report.families(verdict)
   tracks = tracks_of(families)
-  traced = tracks.reversed().map(track => traces(track, subject.pitch))
+  traced = tracks.reversed().map(track => traces(track, stencil.pitch))
   art = stencil.colored(palette)
   map = Figure {
     ..art,
-    shapes: "<g opacity='0.25'>{art.shapes}</g>\n{traced}{badges(tracks, subject.pitch)}",
+    shapes: "<g opacity='0.25'>{art.shapes}</g>\n{traced}{badges(tracks, stencil.pitch)}",
   }
 
   frame = map_frame(map.bounds)
@@ -212,7 +209,7 @@ pub fn draw(subject: Subject, stencil: Stencil, verdict: Verdict) -> Text {
     top = bottom + line_height
     for column, family in row {
       placed =
-        card(subject, family, Spot { x: margin + F64(column) * (card_width + margin), y: top })
+        card(stencil, family, Spot { x: margin + F64(column) * (card_width + margin), y: top })
       bottom = max(bottom, placed.bottom)
       parts.push(placed.shapes)
     }

@@ -9,7 +9,7 @@ import ./samples
 
 // At a pitch of 10 a step is 100 pixels, so a traced corner is plainly nearest to its own joint.
 fn key_of(design: Network, pitch: Pitch = 10) -> Text {
-  draw(Subject { design, pitch }, Stencil.of(picture.paint(design, pitch)), verdict.judge(design))
+  draw(Stencil.of(design, pitch), verdict.judge(design))
 }
 
 fn nearest_point(spot: Spot) -> Point {
@@ -54,11 +54,9 @@ test "each shape of loop has a card with its sum" {
 }
 
 fn expect_sound_key(design: Network, pitch: Pitch) {
-  art = ornament.draw(picture.paint(design, pitch), Palette {})
-  judged = verdict.judge(design)
-  image = draw(Subject { design, pitch }, Stencil.of(picture.paint(design, pitch)), judged)
-  expect audit.check_key(image, art.document("Beam ornament"), design, pitch)
-    == report.summary(judged)
+  (stencil, judged) = (Stencil.of(design, pitch), verdict.judge(design))
+  art = stencil.colored(Palette {}).document("Beam ornament")
+  expect audit.check_key(draw(stencil, judged), art, design, pitch) == report.summary(judged)
 }
 
 test "the map and the cards agree with the ornament" (seed: Int, pitch: samples.SmallPitch) {

@@ -9,7 +9,6 @@ import ./key
 import ./moving
 import ./network { Network, Step }
 import ./ornament { Stencil }
-import ./picture
 import ./plane
 import ./poster
 import ./report
@@ -70,7 +69,7 @@ fn run(options: Options) {
   }
 
   claim fitting.choose.calls.size <= 1
-  claim before poster.draw(_, _, frame) {
+  claim before poster.draw(_, _, _, frame) {
     last fitting.choose returned some(chosen) and frame == chosen
   }
 
@@ -87,38 +86,39 @@ fn run(options: Options) {
       or (last fitting.choose returned some(frame) and fitting.leaves_tones(frame))
   }
 
-  claim before key.draw(subject, _, _) {
-    subject.pitch == options.length
+  claim before key.draw(stencil, _) {
+    stencil.pitch == options.length
       and last border.repeat returned design
-      and identical(subject.design, design)
+      and identical(stencil.design, design)
   }
 
   // The verdict is about the whole border, and a generated one is always impossible.
-  claim before key.draw(subject, _, judged) {
-    (every found in judged.contradictions { verdict.is_contradiction(subject.design, found) })
+  claim before key.draw(stencil, judged) {
+    (every found in judged.contradictions { verdict.is_contradiction(stencil.design, found) })
       and every steps: [Step] {
-        if is_loop(subject.design, steps) { judged.is_impossible() or is_displaced_by(steps, 0) }
+        if is_loop(stencil.design, steps) { judged.is_impossible() or is_displaced_by(steps, 0) }
       }
   }
 
-  claim before key.draw(_, _, judged) {
+  claim before key.draw(_, judged) {
     if options.command is :generate(_) { judged.is_impossible() }
   }
 
   // What's saved is that key, and the picture of that design in the colors that were asked for.
   claim before saving.save_pair(_, ornament_svg, key_svg) {
-    any key.draw(subject, stencil, _) returned image {
+    any key.draw(stencil, _) returned image {
       key_svg == image
         and (if options.paper is none {
           ornament_svg == stencil.colored(options.palette()).document("Beam ornament")
         } else {
-          any poster.draw(painted, palette, _) returned sheet_svg {
+          any poster.draw(design, pitch, palette, _) returned sheet_svg {
             ornament_svg == sheet_svg
-              and identical(painted, picture.paint(subject.design, subject.pitch))
+              and identical(design, stencil.design)
+              and pitch == stencil.pitch
               and identical(palette, options.palette())
           }
         })
-        and identical(stencil, Stencil.of(picture.paint(subject.design, subject.pitch)))
+        and identical(stencil, Stencil.of(stencil.design, stencil.pitch))
     }
   }
 
@@ -158,15 +158,14 @@ fn run(options: Options) {
   prove if options.command is :generate(_) { space.has_impossible_loop(design) }
   judged = verdict.judge(design)
 
-  subject = key.Subject { design, pitch: options.length }
-  stencil = Stencil.of(picture.paint(design, subject.pitch))
+  stencil = Stencil.of(design, options.length)
   ornament_svg = if frame is some(fitted) {
-    poster.draw(picture.paint(design, subject.pitch), options.palette(), fitted)
+    poster.draw(design, options.length, options.palette(), fitted)
   } else {
     stencil.colored(options.palette()).document("Beam ornament")
   }
 
-  key_svg = key.draw(subject, stencil, judged)
+  key_svg = key.draw(stencil, judged)
 
   saving.save_pictures(folder, drawing_file, ornament_svg, key_svg)
   if frame is some(fitted) { Console.print(fitted.summary()) }

@@ -7,9 +7,9 @@ import colors { Color }
 import markup
 import ./filling { Cell, cell_of, crossing, crossings, follows_grid, layers }
 import ./grid { Axis, Direction, Point }
-import ./network { Link, Step }
+import ./network { Link, Network, Step }
 import ./paper { Ink }
-import ./picture { Picture, Triangle }
+import ./picture { Picture, Pitch, Triangle }
 import ./space
 import ./svg { Bounds, Figure, Spot }
 
@@ -166,16 +166,30 @@ fn edges(picture: Picture) -> List<[Point; 2]> {
   })
 }
 
-// A picture's shapes as path data, before they have colors. The faces are in the order of the axes.
-pub type Stencil { faces: List<Text>, edges: Text, bounds: Bounds, places: svg.Places }
+// A design's shapes as path data, before they have colors. Every ornament is drawn by making one of
+// these and then coloring it. Making it is most of a run's work, so keep it to color it again.
+pub type Stencil {
+  pub readonly design: read Network,
+  pub readonly pitch: Pitch,
+  faces: List<Text>,  // in the order of the axes
+  edges: Text,
+  bounds: Bounds,
+  places: svg.Places,
+}
 
-pub fn Stencil.of(picture: Picture, places: svg.Places = 2) -> Stencil {
+pub fn Stencil.of(design: Network, pitch: Pitch, places: svg.Places = 2) -> Stencil {
+  claim identical(result.design, design) and result.pitch == pitch
+  claim before picture.paint(network, cubes) { identical(network, design) and cubes == pitch }
+
+  painted = picture.paint(design, pitch)
   faces = Axis.all.map(face => {
-    outlines(picture, face).map(corners => svg.polygon(corners.map(Spot.of), places)).join("")
+    outlines(painted, face).map(corners => svg.polygon(corners.map(Spot.of), places)).join("")
   })
 
-  lines = edges(picture).map(ends => ends.map(Spot.of))
+  lines = edges(painted).map(ends => ends.map(Spot.of))
   Stencil {
+    design,
+    pitch,
     faces,
     edges: lines.map(line => svg.polyline(line, places)).join(""),
     bounds: Bounds.around(lines.flat_map(line => line), svg.cube_edge),
@@ -198,13 +212,4 @@ pub fn Stencil.colored(self, palette: Palette, line_width: F64 = usual_line_widt
       """,
     bounds: @bounds,
   }
-}
-
-pub fn draw(
-  picture: Picture,
-  palette: Palette,
-  places: svg.Places = 2,
-  line_width: F64 = usual_line_width,
-) -> Figure {
-  Stencil.of(picture, places).colored(palette, line_width)
 }

@@ -2,6 +2,10 @@ import ./drawing
 import ./reading
 import ./samples
 
+fn image_of(design: Network, pitch: Pitch) -> Text {
+  Stencil.of(design, pitch).colored(Palette {}).document("Beam ornament")
+}
+
 // How many times the polygons go counterclockwise around a spot.
 fn winding(shapes: [List<Spot>], spot: Spot) -> Int {
   var turns = 0
@@ -19,8 +23,9 @@ fn winding(shapes: [List<Spot>], spot: Spot) -> Int {
 }
 
 test "the SVG covers each small triangle once in its own tone, and never in another" (seed: Int) {
-  painted = picture.paint(samples.scribble(seed), 3)
-  image = draw(painted, Palette {}).document("Beam ornament")
+  design = samples.scribble(seed)
+  painted = picture.paint(design, 3)
+  image = image_of(design, 3)
   for face in Axis.all {
     shapes = reading.polygons(image, "{face.name}-faces")
     for u in -6..16 {
@@ -54,21 +59,22 @@ test "the beam on top of an overpass keeps all of its edges" {
        /
       o
     """)
-  top_beam = network.Network { links: crossing.links.filter(link => link.axis == :x) }
+  top_beam = Network { links: crossing.links.filter(link => link.axis == :x) }
   crossing_edges = edges(picture.paint(crossing, 4))
   expect edges(picture.paint(top_beam, 4)).all(edge => crossing_edges.has(edge))
 }
 
 test "the SVG shows the design's beams, and no others" (seed: Int, pitch: samples.SmallPitch) {
   design = samples.scribble(seed)
-  image = draw(picture.paint(design, pitch), Palette {}).document("Beam ornament")
+  image = image_of(design, pitch)
   expect reading.beams(image, pitch) == design.links
   expect reading.shows(image, design, pitch)
 }
 
 test "the SVG has ink wherever a surface ends, and nowhere else" (seed: Int) {
-  painted = picture.paint(samples.scribble(seed), 3)
-  var inked = reading.inked(draw(painted, Palette {}).document("Beam ornament"))
+  design = samples.scribble(seed)
+  painted = picture.paint(design, 3)
+  var inked = reading.inked(image_of(design, 3))
   var stray = copy inked
   for triangle, patch in painted {
     for side in triangle.sides() {

@@ -1,14 +1,13 @@
 import ./border
 import ./drawing
 import ./fitting { Request }
-import ./network { Network }
 import ./printing
 import ./reading
 import ./samples { InkHundredths, SmallGap, SmallPitch, request_for }
 
 fn check_poster(motif: Network, request: Request, frame: Frame) {
   design = border.repeat(motif, frame.layout)
-  image = draw(picture.paint(design, request.pitch), Palette {}, frame)
+  image = draw(design, request.pitch, Palette {}, frame)
   printing.check_sheet(image, frame.summary(), request.sheet)
   expect reading.shows(image, design, request.pitch)
 }
