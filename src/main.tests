@@ -6,11 +6,13 @@ import server/scenarios {
 import sim
 import tasks
 import ./audit
+import ./border { Layout }
 import ./grid { Point }
+import ./network { Network }
 import ./paper
 import ./printing
 import ./reading
-import ./rosette { Symmetry }
+import ./rosette { Recipe, Symmetry }
 import ./samples { SmallGap, SmallPitch, SmallRadius, given_ink }
 
 fn with_tool(scene: fn()) {
