@@ -2,7 +2,7 @@
 import ./grid { Axis, Direction, Point, Position }
 import ./network { Link, Network, Step }
 import ./picture { Pitch }
-import ./reading
+import ./reading { measure }
 import ./svg { Bounds, Spot }
 
 const path_letters = ascii_set("MZ")
@@ -16,7 +16,7 @@ fn between(a: Spot, b: Spot) -> F64 { (a.x - b.x).hypot(a.y - b.y) }
 
 // A trace runs beside the middle of its beams, but less than half a beam's width from it. So each
 // side of it names one line of the grid, and each corner is where two of those lines meet.
-fn corners_of(trace: [Spot], pitch: Pitch) -> List<Point> {
+pub fn corners_of(trace: [Spot], pitch: Pitch) -> List<Point> {
   row_height = 5.0 * 3.0.sqrt() * F64(pitch)
   List.filled_by(trace.size, i => {
     lines = [(i + trace.size - 1) % trace.size, (i + 1) % trace.size].map(neighbor => {
@@ -58,14 +58,14 @@ fn steps_around(corners: [Point]) -> List<Step> {
 }
 
 // Follows a loop along the design's beams. It may not turn at an overpass.
-fn follow(design: Network, corners: [Point]) -> List<Step> {
+pub fn follow(design: Network, corners: [Point]) -> List<Step> {
   expect not corners.any(corner => design.overpasses.has(corner))
   steps = steps_around(corners)
   expect steps.all(step => design.has(step))
   steps
 }
 
-fn end_of(route: [Direction]) -> Position {
+pub fn end_of(route: [Direction]) -> Position {
   var at = Position {}
   for direction in route { at = at.moved(direction) }
   at
@@ -106,11 +106,9 @@ fn expect_ornament_beneath(map: Str, ornament: Str) {
   opacity = reading.attribute(map, "opacity")
   (beneath, some(_)) =
     map.cut_text("<g opacity='{opacity}'>{shapes}</g>") else panic("the ornament isn't in the key")
-  expect 0.1 <= reading.numbers(opacity)[0] <= 0.5 and not beneath.contains("<")
+  expect 0.1 <= measure(map, "opacity") <= 0.5 and not beneath.contains("<")
   expect reading.view_box(map) == reading.view_box(ornament)
 }
-
-fn measure(element: Str, name: Str) -> F64 { reading.numbers(reading.attribute(element, name))[0] }
 
 // The part of the page that a figure is fitted to.
 fn place_of(figure: Str) -> Bounds {
@@ -172,7 +170,7 @@ data Stripe { path: Int, low: F64, high: F64 }
 pub fn expect_traces_apart(key: Str, pitch: Pitch) {
   var stripes = Map<Link, List<Stripe>>()
   for path, text in reading.paths(key, "contradictions") {
-    width = reading.numbers(reading.attribute(text, "stroke-width"))[0]
+    width = measure(text, "stroke-width")
     expect width > 0.0
     for trace in reading.polygons(text, "contradictions") {
       corners = corners_of(trace, pitch)
@@ -303,7 +301,7 @@ fn disc_of(badge: Str) -> Disc {
       .list()[1..]
       .flat_map(part => reading.numbers(part.cut(')').0))
     else panic("a number is moved and then scaled")
-  radius = reading.numbers(reading.attribute(badge, "r"))[0] + 0.5
+  radius = measure(badge, "r") + 0.5
   Disc { center: Spot { x, y }, radius: scale * radius }
 }
 
@@ -347,10 +345,10 @@ fn expect_built(figure: Str, steps: [Step], pitch: Pitch) {
     for _ in 0..pitch { cubes.push(cubes[cubes.size - 1].moved(step.direction)) }
   }
 
-  [start, end] = figure.split_text("<circle").list()[1..].map(dot => Spot {
-    x: reading.numbers(reading.attribute(dot, "cx"))[0],
-    y: reading.numbers(reading.attribute(dot, "cy"))[0],
-  }) else panic("a loop has two ends")
+  [start, end] = figure.split_text("<circle")
+      .list()[1..]
+      .map(dot => Spot { x: measure(dot, "cx"), y: measure(dot, "cy") })
+    else panic("a loop has two ends")
 
   slide = (end.x - start.x) / F64(3 * cubes[cubes.size - 1].x)
   expect slide.abs() > 2.0 and end.y == start.y

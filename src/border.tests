@@ -1,7 +1,7 @@
 import ./drawing
 import ./reading
 import ./rosette { Recipe, Symmetry }
-import ./samples { SmallGap, SmallRadius, shifted }
+import ./samples { Few, SmallGap, SmallRadius, shifted }
 import ./verdict
 
 test "one copy is the motif itself" (seed: Int) {
@@ -27,8 +27,6 @@ test "a frame has copies only around its edge" {
   frame = repeat(drawing.parse(samples.star), Layout { across: 5, down: 4, gap: 1 })
   expect frame.overpasses.size == 14 * 6
 }
-
-type Few = Int where 1 <= it <= 3
 
 test "a bridge never ends at an overpass" (seed: Int, across: Few, down: Few, room: Few) {
   design = repeat(samples.scribble(seed), Layout { across, down, gap: room - 1 })

@@ -47,11 +47,7 @@ test "a drawing is written as a person would draw it" {
 test "what's written reads back as the same network" (seed: Int) {
   design = samples.scribble(seed)
   shift = design.points().keys().min_by(point => (point.row(), point.column())) else panic("empty")
-  reread = parse(write(design))
-  expect Set.of(reread.links.map(link => Link { ..link, from: link.from.plus(shift) }))
-    == design.links
-  expect Map.of_pairs(reread.overpasses.map((at, on_top) => (at.plus(shift), on_top)))
-    == design.overpasses
+  expect samples.shifted(parse(write(design)), shift) == design
 }
 
 // The proof that a border keeps its motif's loops relies on this.

@@ -78,7 +78,7 @@ test "the largest sheet, gap and length don't overflow" {
 // the ink, unless the sheet has a width of its own for that.
 fn drawn_size(design: Network, request: Request) -> [F64; 2] {
   image = Stencil.of(design, request.pitch).colored(Palette {}).document("")
-  stroke = reading.numbers(reading.attribute(image, "stroke-width"))[0]
+  stroke = reading.measure(image, "stroke-width")
   ends = reading.inked(image).keys().flat_map(link => [link.from, link.to()]).map(svg.Spot.of)
   bounds = svg.Bounds.around(ends, if request.sheet.ink is :usual { stroke / 2.0 } else { 0.0 })
   [bounds.width / 10.0, bounds.height / 10.0]

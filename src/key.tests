@@ -7,50 +7,27 @@ import ./reading
 import ./rosette { Recipe, Symmetry }
 import ./samples
 
-// At a pitch of 10 a step is 100 pixels, so a traced corner is plainly nearest to its own joint.
-fn key_of(design: Network, pitch: Pitch = 10) -> Text {
+fn key_of(design: Network, pitch: Pitch) -> Text {
   draw(Stencil.of(design, pitch), verdict.judge(design))
-}
-
-fn nearest_point(spot: Spot) -> Point {
-  v = (-spot.y / 86.6).round().to_int() else panic("not a row")
-  Point { u: (spot.x / 100.0 + F64(v) / 2.0).round().to_int() else panic("not a column"), v }
-}
-
-// Follows a traced loop along the design's beams, as a doubtful reader would.
-fn follow(design: Network, corners: [Point]) -> Position {
-  var at = corners[corners.size - 1], position = Position {}
-  for corner in corners {
-    expect not design.overpasses.has(corner)
-    length = Point { u: corner.u - at.u, v: corner.v - at.v }.radius()
-    direction = Direction.all.first_where(way => at.moved(way, length) == corner)
-      else panic("the trace leaves the lines of the grid")
-    while at != corner {
-      expect design.has(Step { from: at, direction })
-      at = at.moved(direction)
-      position = position.moved(direction)
-    }
-  }
-
-  position
 }
 
 test "the key says impossible just if it traces a loop, and no traced loop closes" (seed: Int) {
   design = samples.scribble(seed)
-  image = key_of(design)
+  image = key_of(design, 10)
   traced = reading.polygons(image, "contradictions")
   expect image.contains(
     if traced.is_empty() { ">Not impossible" } else { ">Impossible: found {traced.size} loop" }
   )
-  for corners in traced {
-    expect follow(design, corners.map(nearest_point)) != Position {}
+  for trace in traced {
+    steps = audit.follow(design, audit.corners_of(trace, 10))
+    expect audit.end_of(steps.map(step => step.direction)) != Position {}
   }
 }
 
 test "each shape of loop has a card with its sum" {
-  image = key_of(drawing.parse(samples.star))
+  image = key_of(drawing.parse(samples.star), 10)
   expect image.count(">Loop ") == 1 and image.contains(">+3x +3y +3z = (3, 3, 3)<")
-  expect not key_of(drawing.parse(samples.window)).contains(">Loop ")
+  expect not key_of(drawing.parse(samples.window), 10).contains(">Loop ")
 }
 
 fn expect_sound_key(design: Network, pitch: Pitch) {

@@ -13,7 +13,7 @@ import ./paper
 import ./printing
 import ./reading
 import ./rosette { Recipe, Symmetry }
-import ./samples { SmallGap, SmallPitch, SmallRadius, given_ink }
+import ./samples { Few, SmallGap, SmallPitch, SmallRadius, given_ink }
 
 fn with_tool(scene: fn()) {
   files = [
@@ -124,8 +124,6 @@ test "--across makes a row, and --down a column, with the gap and length given" 
     expect reading.shows(saved("b/ornament.svg"), column, 3)
   })
 }
-
-type Few = Int where 1 <= it <= 4
 
 test "a drawing's ornament and key show the border that was asked for" (
   across: Few,

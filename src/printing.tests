@@ -43,7 +43,7 @@ pub fn check_sheet(image: Str, printed: Str, sheet: Sheet) {
   }))
 
   // The ink has the width that was given, or else 6% of a beam's.
-  stroke = reading.numbers(reading.attribute(image, "stroke-width"))[0]
+  stroke = reading.measure(image, "stroke-width")
   if sheet.ink is :given(given) {
     expect (scale * stroke - F64(given.length)).abs() < tolerance
   } else {

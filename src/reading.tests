@@ -15,6 +15,9 @@ pub fn numbers(text: Str) -> List<F64> {
   text.replace(",", " ").words().map(digits => digits.to_float() else panic("not a number"))
 }
 
+// The number that's the value of the first attribute with this name.
+pub fn measure(image: Str, name: Str) -> F64 { numbers(attribute(image, name))[0] }
+
 pub fn view_box(image: Str) -> Bounds {
   [left, top, width, height] = numbers(attribute(image, "viewBox")) else panic("not a box")
   Bounds { left, top, width, height }
@@ -145,7 +148,7 @@ fn edge_path(image: Str) -> Str {
 
 // The sides of small triangles that have a line of ink on them, of about the usual width.
 pub fn inked(image: Str) -> Set<Link> {
-  expect 0.2 < numbers(attribute(edge_path(image), "stroke-width"))[0] < 2.0
+  expect 0.2 < measure(edge_path(image), "stroke-width") < 2.0
   inked_at_any_width(image)
 }
 

@@ -9,6 +9,7 @@ pub const triangle: Str = embed "../examples/triangle.txt"
 pub const window: Str = embed "../examples/window.txt"
 pub const star: Str = embed "../examples/star.txt"
 
+pub type Few = Int where 1 <= it <= 4
 pub type SmallPitch = Int where 3 <= it <= 7
 pub type SmallGap = Int where 0 <= it <= 7
 pub type SmallRadius = Int where 2 <= it <= 8
