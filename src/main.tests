@@ -9,7 +9,7 @@ import ./audit
 import ./border { Layout }
 import ./grid { Point }
 import ./network { Network }
-import ./paper
+import ./paper { Sheet }
 import ./printing
 import ./reading
 import ./rosette { Recipe, Symmetry }
@@ -25,6 +25,8 @@ fn with_tool(scene: fn()) {
 }
 
 fn saved(path: Str) -> Text { read_file(path) else panic("the file wasn't saved") }
+
+fn drawing_of(recipe: Recipe) -> Text { drawing.write(rosette.generate(recipe)) }
 
 // Runs a command, and checks that both files and the printed verdict are about this design.
 fn expect_run_makes(command: Str, design: Network, length: Int) {
@@ -149,7 +151,7 @@ test "a generated border's key traces an impossible loop on its beams" (
   with_tool(() => {
     recipe = "--seed {seed} --symmetry {symmetry} --radius {radius}"
     layout = "--across {across} --down {down} --gap {gap}"
-    motif = drawing.parse(drawing.write(rosette.generate(Recipe { seed, symmetry, radius })))
+    motif = drawing.parse(drawing_of(Recipe { seed, symmetry, radius }))
     design = border.repeat(motif, Layout { across, down, gap })
     expect_run_makes("generate {recipe} {layout} --tones white gray navy --ink red", design, 4)
     expect saved("a/key.svg").contains(">Impossible")
@@ -158,8 +160,7 @@ test "a generated border's key traces an impossible loop on its beams" (
 
 test "a verdict of over a thousand loops agrees with its key" with scenarios {
   with_tool(() => {
-    motif =
-      drawing.parse(drawing.write(rosette.generate(Recipe { seed: 7, symmetry: 6, radius: 8 })))
+    motif = drawing.parse(drawing_of(Recipe { seed: 7, symmetry: 6, radius: 8 }))
     design = border.repeat(motif, Layout { across: 4, down: 4, gap: 0 })
     options = "--seed 7 --symmetry 6 --radius 8 --across 4 --down 4 --gap 0"
     expect_run_makes("generate {options}", design, 4)
@@ -330,8 +331,7 @@ test "a triangle's side may run through an overpass, which is no corner" with sc
 test "a generated motif can be saved as a drawing, and drawn again" with scenarios {
   with_tool(() => {
     expect run_command("generate --seed 2 --radius 3 --drawing motif.txt -o a").exit_code == 0
-    expect saved("motif.txt")
-      == drawing.write(rosette.generate(Recipe { seed: 2, symmetry: 3, radius: 3 }))
+    expect saved("motif.txt") == drawing_of(Recipe { seed: 2, symmetry: 3, radius: 3 })
     expect run_command("draw motif.txt --across 3 --down 3 -o b").stdout.starts_with("Impossible")
   })
 }
@@ -459,8 +459,7 @@ test "where two bridges tie, a seed's border takes the one that its drawing gets
 test "the drawing can be saved in an output folder that isn't there yet" with scenarios {
   with_tool(() => {
     expect run_command("generate --drawing art/motif.txt -o art").exit_code == 0
-    expect saved("art/motif.txt")
-      == drawing.write(rosette.generate(Recipe { seed: 1, symmetry: 3, radius: 5 }))
+    expect saved("art/motif.txt") == drawing_of(Recipe { seed: 1, symmetry: 3, radius: 5 })
   })
 }
 
@@ -539,9 +538,7 @@ fn expect_refusal(command: Str, culprit: Str, advice: Str) {
   expect disk_contents() == before
 }
 
-fn small_drawing(seed: Int) -> Text {
-  drawing.write(rosette.generate(Recipe { seed, symmetry: 3, radius: 3 }))
-}
+fn small_drawing(seed: Int) -> Text { drawing_of(Recipe { seed, symmetry: 3, radius: 3 }) }
 
 // Each puts some bytes in place of a stretch of a file, which may be empty or all of it.
 data Edit { start: u8, removed: u16, added: List<u8> }
@@ -894,7 +891,7 @@ test "whatever fails, a key is never left beside another design's ornament" with
 
 // A run on a sheet prints two lines, and then the verdict of the same command with these counts and
 // no sheet. The key and the beams are that command's too. Returns all that it printed.
-fn run_on_sheet(command: Str, sheet_options: Str, sheet: paper.Sheet, input: Str = "") -> Text {
+fn run_on_sheet(command: Str, sheet_options: Str, sheet: Sheet, input: Str = "") -> Text {
   outcome = run_command("{command} {sheet_options} -o art", input: input)
   expect outcome.exit_code == 0 and outcome.stderr == ""
   two_lines = outcome.stdout.lines()[..2].join("\n")
@@ -911,51 +908,52 @@ fn run_on_sheet(command: Str, sheet_options: Str, sheet: paper.Sheet, input: Str
   outcome.stdout
 }
 
-// The legs of the loop around the inside of a frame of triangles.
-fn inner_loop(across: Int, down: Int, top: Int) -> Text {
-  (up, back) = ("+2y -2z ".repeat(down - 1), "-2y +2z ".repeat(down - 1))
-  "{up}+{top}x {back}{"-1x +2y +2z ".repeat(across - 1)}-1x"
-}
+const a1 = Sheet { width: 594, height: 841, margin: 10, band: 74.25, slack: 5.94 }
+const triangle_on_a1 = """
+  Sheet 594 x 841 mm: 8 across, 10 down, beams 6.10 mm wide.
+  Clear area 451.2 x 707.8 mm, centered.
+  Impossible: found 51 loops that can't close in space.
+  Loop 1, in 50 places: +2x +2y +2z = (2, 2, 2)
+  Loop 2, in 1 place: +2y -2z +2y -2z +2y -2z +2y -2z +2y -2z +2y -2z +2y -2z +2y -2z +2y -2z +19x -2y +2z -2y +2z -2y +2z -2y +2z -2y +2z -2y +2z -2y +2z -2y +2z -2y +2z -1x +2y +2z -1x +2y +2z -1x +2y +2z -1x +2y +2z -1x +2y +2z -1x +2y +2z -1x = (12, 12, 12)
+
+  """
 
 test "a frame is fitted to a named sheet" with scenarios {
   with_tool(() => {
-    sheet = paper.Sheet { width: 594, height: 841, margin: 10, band: 74.25, slack: 5.94 }
-    expect run_on_sheet("draw -", "--paper A1", sheet, samples.triangle) == """
-      Sheet 594 x 841 mm: 8 across, 10 down, beams 6.10 mm wide.
-      Clear area 451.2 x 707.8 mm, centered.
-      Impossible: found 51 loops that can't close in space.
-      Loop 1, in 50 places: +2x +2y +2z = (2, 2, 2)
-      Loop 2, in 1 place: +2y -2z +2y -2z +2y -2z +2y -2z +2y -2z +2y -2z +2y -2z +2y -2z +2y -2z +19x -2y +2z -2y +2z -2y +2z -2y +2z -2y +2z -2y +2z -2y +2z -2y +2z -2y +2z -1x +2y +2z -1x +2y +2z -1x +2y +2z -1x +2y +2z -1x +2y +2z -1x +2y +2z -1x = (12, 12, 12)
-
-      """
+    expect run_on_sheet("draw -", "--paper A1", a1, samples.triangle) == triangle_on_a1
   })
 }
+
+const landscape = Sheet { width: 594, height: 420, margin: 15, band: 80, slack: 4.2 }
+const star_on_landscape = """
+  Sheet 594 x 420 mm: 9 across, 5 down, beams 3.95 mm wide.
+  Clear area 449.8 x 266.4 mm, centered.
+  Impossible: found 48 loops that can't close in space.
+  Loop 1, in 48 places: +3x +3y +3z = (3, 3, 3)
+
+  """
 
 test "the artist chooses the sheet's size, its margin and the band" with scenarios {
   with_tool(() => {
-    sheet = paper.Sheet { width: 594, height: 420, margin: 15, band: 80, slack: 4.2 }
-    expect run_on_sheet("draw star.txt", "--paper 594x420 --margin 15 --band 80", sheet) == """
-      Sheet 594 x 420 mm: 9 across, 5 down, beams 3.95 mm wide.
-      Clear area 449.8 x 266.4 mm, centered.
-      Impossible: found 48 loops that can't close in space.
-      Loop 1, in 48 places: +3x +3y +3z = (3, 3, 3)
-
-      """
+    options = "--paper 594x420 --margin 15 --band 80"
+    expect run_on_sheet("draw star.txt", options, landscape) == star_on_landscape
   })
 }
 
+const a2 = Sheet { width: 420, height: 594, margin: 10, band: 52.5, slack: 4.2 }
+const rosette_on_a2 = """
+  Sheet 420 x 594 mm: 8 across, 9 down, beams 4.19 mm wide.
+  Clear area 305.8 x 471.8 mm, centered.
+  Impossible: found 240 loops that can't close in space.
+  Loop 1, in 180 places: +1x +1y +1z = (1, 1, 1)
+  Loop 2, in 60 places: +3y +3x +3z = (3, 3, 3)
+
+  """
+
 test "a generated motif is fitted to a sheet too" with scenarios {
   with_tool(() => {
-    sheet = paper.Sheet { width: 420, height: 594, margin: 10, band: 52.5, slack: 4.2 }
-    expect run_on_sheet("generate --seed 3 --symmetry 6 --radius 3 --length 3", "--paper A2", sheet)
-      == """
-        Sheet 420 x 594 mm: 8 across, 9 down, beams 4.19 mm wide.
-        Clear area 305.8 x 471.8 mm, centered.
-        Impossible: found 240 loops that can't close in space.
-        Loop 1, in 180 places: +1x +1y +1z = (1, 1, 1)
-        Loop 2, in 60 places: +3y +3x +3z = (3, 3, 3)
-
-        """
+    recipe = "generate --seed 3 --symmetry 6 --radius 3 --length 3"
+    expect run_on_sheet(recipe, "--paper A2", a2) == rosette_on_a2
   })
 }
 
@@ -968,7 +966,7 @@ test "a grid step is 48 pixels on the map of a poster's key" with scenarios {
 
 test "a count that's given is kept, and the other is chosen" with scenarios {
   with_tool(() => {
-    sheet = paper.Sheet { width: 420, height: 594, margin: 10, band: 90, slack: 50 }
+    sheet = Sheet { width: 420, height: 594, margin: 10, band: 90, slack: 50 }
     expect run_on_sheet("draw triangle.txt", "--paper A2 --across 12 --band 90 --slack 50", sheet)
       == """
         Sheet 420 x 594 mm: 12 across, 15 down, beams 2.82 mm wide.
@@ -983,7 +981,7 @@ test "a count that's given is kept, and the other is chosen" with scenarios {
 
 test "a sheet may have decimals and no margin" with scenarios {
   with_tool(() => {
-    sheet = paper.Sheet { width: 215.9, height: 279.4, margin: 0, band: 30.5, slack: 2.159 }
+    sheet = Sheet { width: 215.9, height: 279.4, margin: 0, band: 30.5, slack: 2.159 }
     expect run_on_sheet(
       "draw window.txt --gap 0",
       "--paper 215.9x279.4 --margin 0 --band 30.5",
@@ -999,7 +997,7 @@ test "a sheet may have decimals and no margin" with scenarios {
 
 test "both counts are kept, and transparent ink takes as much room as any" with scenarios {
   with_tool(() => {
-    sheet = paper.Sheet { width: 210, height: 297, margin: 10, band: 85, slack: 60 }
+    sheet = Sheet { width: 210, height: 297, margin: 10, band: 85, slack: 60 }
     options = "--paper A4 --across 7 --down 5 --band 85 --slack 60"
     printed = run_on_sheet("draw star.txt", options, sheet)
     expect printed.starts_with("Sheet 210 x 297 mm: 7 across, 5 down,")
@@ -1014,86 +1012,53 @@ test "a frame that doesn't fit leaves no drawing behind" with scenarios {
     expect_refusal("{recipe} --across 5 --down 5", "--band", "--slack")
     expect_refusal("draw motif.txt -o art", "motif.txt", "no such file")
     expect run_command(recipe).exit_code == 0
-    expect saved("motif.txt")
-      == drawing.write(rosette.generate(Recipe { seed: 3, symmetry: 6, radius: 3 }))
+    expect saved("motif.txt") == drawing_of(Recipe { seed: 3, symmetry: 6, radius: 3 })
   })
 }
 
+// The next three widths are so near the usual ones that the same sizes are printed.
 test "the artist chooses the width of the ink" with scenarios {
   with_tool(() => {
-    sheet = paper.Sheet { width: 594, height: 841, margin: 10, band: 74.25, slack: 5.94 }
-    options = "--paper A1 --ink-width 0.35"
-    expect run_on_sheet(
-      "draw -",
-      options,
-      paper.Sheet { ..sheet, ink: given_ink("0.35") },
-      samples.triangle,
-    ) == """
-      Sheet 594 x 841 mm: 8 across, 10 down, beams 6.10 mm wide.
-      Clear area 451.2 x 707.8 mm, centered.
-      Impossible: found 51 loops that can't close in space.
-      Loop 1, in 50 places: +2x +2y +2z = (2, 2, 2)
-      Loop 2, in 1 place: +2y -2z +2y -2z +2y -2z +2y -2z +2y -2z +2y -2z +2y -2z +2y -2z +2y -2z +19x -2y +2z -2y +2z -2y +2z -2y +2z -2y +2z -2y +2z -2y +2z -2y +2z -2y +2z -1x +2y +2z -1x +2y +2z -1x +2y +2z -1x +2y +2z -1x +2y +2z -1x +2y +2z -1x = (12, 12, 12)
-
-      """
+    sheet = Sheet { ..a1, ink: given_ink("0.35") }
+    expect run_on_sheet("draw -", "--paper A1 --ink-width 0.35", sheet, samples.triangle)
+      == triangle_on_a1
   })
 }
 
 test "ink of a given width keeps its color" with scenarios {
   with_tool(() => {
-    sheet = paper.Sheet { width: 594, height: 420, margin: 15, band: 80, slack: 4.2 }
+    sheet = Sheet { ..landscape, ink: given_ink("0.22") }
     options = "--paper 594x420 --margin 15 --band 80 --ink-width 0.22"
-    expect run_on_sheet(
-      "draw - --ink black",
-      options,
-      paper.Sheet { ..sheet, ink: given_ink("0.22") },
-      samples.star,
-    ) == """
-      Sheet 594 x 420 mm: 9 across, 5 down, beams 3.95 mm wide.
-      Clear area 449.8 x 266.4 mm, centered.
-      Impossible: found 48 loops that can't close in space.
-      Loop 1, in 48 places: +3x +3y +3z = (3, 3, 3)
-
-      """
+    expect run_on_sheet("draw - --ink black", options, sheet, samples.star) == star_on_landscape
     expect reading.colors(saved("art/ornament.svg"))[3] == "#000000"
   })
 }
 
 test "a generated motif takes an ink width too" with scenarios {
   with_tool(() => {
-    sheet = paper.Sheet { width: 420, height: 594, margin: 10, band: 52.5, slack: 4.2 }
+    sheet = Sheet { ..a2, ink: given_ink("0.25") }
     recipe = "generate --seed 3 --symmetry 6 --radius 3 --length 3"
-    expect run_on_sheet(recipe, "--paper A2 --ink-width 0.25", paper.Sheet {
-      ..sheet,
-      ink: given_ink("0.25"),
-    }) == """
-      Sheet 420 x 594 mm: 8 across, 9 down, beams 4.19 mm wide.
-      Clear area 305.8 x 471.8 mm, centered.
-      Impossible: found 240 loops that can't close in space.
-      Loop 1, in 180 places: +1x +1y +1z = (1, 1, 1)
-      Loop 2, in 60 places: +3y +3x +3z = (3, 3, 3)
-
-      """
+    expect run_on_sheet(recipe, "--paper A2 --ink-width 0.25", sheet) == rosette_on_a2
   })
 }
 
 test "bold or fine, the ink just touches the margin, and the sizes allow for it" with scenarios {
   with_tool(() => {
-    sheet = paper.Sheet { width: 594, height: 841, margin: 0, band: 74.25, slack: 5.94 }
+    sheet = Sheet { width: 594, height: 841, margin: 0, band: 74.25, slack: 5.94 }
     ink = each("0.05", "1.5")
     options = "--paper A1 --margin 0 --ink-width {ink}"
-    _ = run_on_sheet("draw triangle.txt", options, paper.Sheet { ..sheet, ink: given_ink(ink) })
+    _ = run_on_sheet("draw triangle.txt", options, Sheet { ..sheet, ink: given_ink(ink) })
   })
 }
 
 test "ink that's exactly a quarter of a beam is printed" with scenarios {
   with_tool(() => {
-    sheet = paper.Sheet { width: 242.5, height: 250, margin: 10, band: 110, slack: 70 }
+    sheet = Sheet { width: 242.5, height: 250, margin: 10, band: 110, slack: 70 }
     options = "--paper 242.5x250 --across 2 --down 2 --band 110 --slack 70 --ink-width 2.5"
     expect run_on_sheet(
       "draw -",
       options,
-      paper.Sheet { ..sheet, ink: given_ink("2.5") },
+      Sheet { ..sheet, ink: given_ink("2.5") },
       samples.triangle,
     ) == """
       Sheet 242.5 x 250 mm: 2 across, 2 down, beams 10.00 mm wide.
