@@ -59,7 +59,8 @@ fn run(options: Options) {
   Console.print(made.summary)
 }
 
-fn main() -> u8 {
+// This is pub so that the tests of other modules can run the command.
+pub fn main() -> u8 {
   options = cli.read<Options>("beams") catch e { return cli.report(e) }
   run(options) catch e {
     return match e {
