@@ -175,6 +175,6 @@ pub fn reread(network: Network) -> Network {
   claim if space.has_impossible_loop(network) { space.has_impossible_loop(result) }
 
   parsed = parse(write(network)) catch _ { panic("a drawing that was written can be read") }
-  if not moving.is_copy(network, parsed) { panic("the drawing shows another design") }
+  if not moving.check_moved(network, parsed) { panic("the drawing shows another design") }
   parsed
 }

@@ -86,7 +86,8 @@ fn drawn_size(design: Network, request: Request) -> [F64; 2] {
 
 data Modeled { across: Int, down: Int, beam: F64, clear: List<F64> }
 
-// The ticket's rule, in plain millimeters. Its sizes come from pictures of a motif and a frame.
+// The choice of frame that README.md gives, in plain millimeters. Its sizes come from pictures of a
+// motif and a frame.
 fn model_choice(motif: Network, request: Request) -> Modeled? {
   Request { sheet, gap, .. } = request
   one = drawn_size(motif, request)
@@ -140,7 +141,7 @@ test "the choice and its sizes are those of a plain model" (
   expect_modeled_choice(samples.scribble(seed), random_request(seed, gap, pitch))
 }
 
-test "so they are with ink of any width" (
+test "with ink of any width, the choice and its sizes are those of a plain model" (
   seed: Int,
   gap: SmallGap,
   pitch: SmallPitch,

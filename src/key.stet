@@ -125,20 +125,20 @@ fn loop_alone(stencil: Stencil, steps: [Step]) -> Figure {
   Stencil.of(beams, stencil.pitch).colored(palette)
 }
 
-fn captioned(figure: Figure, caption: Str, frame: Bounds) -> Html {
-  below = Spot { x: frame.left + frame.width / 2.0, y: frame.top + frame.height + 10.0 }
+fn captioned(figure: Figure, caption: Str, box: Bounds) -> Html {
+  below = Spot { x: box.left + box.width / 2.0, y: box.top + box.height + 10.0 }
   label = svg.label(caption, below, 13)
-  "{figure.fitted(frame)}<g text-anchor='middle' fill='#5f6b75'>{label}</g>"
+  "{figure.fitted(box)}<g text-anchor='middle' fill='#5f6b75'>{label}</g>"
 }
 
 data Card { shapes: Html, bottom: F64 }
 
 fn card(stencil: Stencil, family: Family, at: Spot) -> Card {
-  frame = Bounds { left: at.x, top: at.y + 48.0, width: card_width / 2.0, height: figure_height }
-  beside = Bounds { ..frame, left: frame.left + frame.width }
+  box = Bounds { left: at.x, top: at.y + 48.0, width: card_width / 2.0, height: figure_height }
+  beside = Bounds { ..box, left: box.left + box.width }
   drawn = loop_alone(stencil, family.members[0].steps)
   built = side_view.draw(family.members[0].steps, stencil.pitch, palette, highlight(family))
-  var baseline = frame.top + frame.height + line_height, sum = List<Html>()
+  var baseline = box.top + box.height + line_height, sum = List<Html>()
   for line in wrapping.at_spaces(
     family.equation(),
     card_width,
@@ -152,7 +152,7 @@ fn card(stencil: Stencil, family: Family, at: Spot) -> Card {
     shapes: """
       <path stroke="#cfd4d8" d="{svg.polyline([at, at.shifted(card_width, 0.0)])}"/>
       {badge(family, at.shifted(13.0, 26.0), 13.0)}{svg.label(family.title(), at.shifted(36.0, 32.0), 18)}
-      {captioned(drawn, "as drawn", frame)}
+      {captioned(drawn, "as drawn", box)}
       {captioned(built, "built in space, and seen from the side", beside)}
       <g font-family="monospace">{sum}</g>
 
@@ -167,7 +167,7 @@ const explanation: List<Text> = [
 ]
 
 // Where the map goes. It's fitted to the usual page, unless it would be too small to read there.
-fn map_frame(shown: Bounds) -> Bounds {
+fn map_box(shown: Bounds) -> Bounds {
   fitted_height = min(usual_map_height, inner_width * shown.height / shown.width)
   Bounds {
     left: margin,
@@ -201,10 +201,10 @@ pub fn draw(stencil: Stencil, verdict: Verdict) -> Text {
     shapes: "<g opacity='0.25'>{art.shapes}</g>\n{traced}{badges(tracks, stencil.pitch)}",
   }
 
-  frame = map_frame(map.bounds)
-  parts.push(map.fitted(frame))
+  box = map_box(map.bounds)
+  parts.push(map.fitted(box))
 
-  var bottom = frame.top + frame.height
+  var bottom = box.top + box.height
   for row in families.chunks(2) {
     top = bottom + line_height
     for column, family in row {
@@ -223,7 +223,7 @@ pub fn draw(stencil: Stencil, verdict: Verdict) -> Text {
     bounds: Bounds {
       left: 0.0,
       top: 0.0,
-      width: frame.width + 2.0 * margin,
+      width: box.width + 2.0 * margin,
       height: bottom + margin,
     },
   }

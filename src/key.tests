@@ -40,7 +40,7 @@ test "the map and the cards agree with the ornament" (seed: Int, pitch: samples.
   expect_sound_key(samples.scribble(seed), pitch)
 }
 
-test "so they do for a frame, whose bridges make loops of their own" {
+test "the map and the cards agree with a frame, whose bridges make loops of their own" {
   motif = drawing.parse(each(samples.triangle, samples.window, samples.star, "o---o"))
   expect_sound_key(border.repeat(motif, Layout { across: 3, down: 3, gap: each(0, 1, 4) }), 3)
 }

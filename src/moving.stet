@@ -48,7 +48,8 @@ fn top_left(points: Set<Point>) -> Point {
   points.keys().min_by(at => (at.row(), at.column())) else panic("a design has beams")
 }
 
-pub fn is_copy(design: Network, other: Network) -> Bool {
+// Checks `is_moved` at run time, by lining up the two designs' top left points.
+pub fn check_moved(design: Network, other: Network) -> Bool {
   claim if result { is_moved(design, other) }
   claim if result and overpasses_are_crossings(design) { overpasses_are_crossings(other) }
   claim if result and has_impossible_loop(design) { has_impossible_loop(other) }

@@ -140,7 +140,11 @@ test "any generated motif, strip or frame is the same as its drawing's" (
   )
 }
 
-test "so is any generated sheet" (seed: Int, symmetry: Symmetry, gap: SmallGap) with scenarios {
+test "any generated sheet is the same as its drawing's" (
+  seed: Int,
+  symmetry: Symmetry,
+  gap: SmallGap,
+) with scenarios {
   with_tool(
     () => expect_same_as_drawn(
       "--seed {seed} --symmetry {symmetry} --radius 3",
@@ -149,7 +153,7 @@ test "so is any generated sheet" (seed: Int, symmetry: Symmetry, gap: SmallGap) 
   )
 }
 
-test "so is a frame in which two bridges are as short and as far out" with scenarios {
+test "a generated frame whose bridges tie is the same as its drawing's" with scenarios {
   with_tool(
     () => expect_same_as_drawn(
       "--seed {each(396, 513)} --symmetry 2 --radius 4",

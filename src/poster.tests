@@ -23,7 +23,7 @@ test "a frame keeps to its band and slack, and out of the margin and the clear a
   if fitting.choose(motif, request) is some(frame) { check_poster(motif, request, frame) }
 }
 
-test "it does so with ink of any width, which prints as it was given" (
+test "ink of any width prints as it was given, and keeps to the frame's room" (
   seed: Int,
   gap: SmallGap,
   pitch: SmallPitch,
@@ -42,7 +42,7 @@ test "the finest and the boldest ink are exact, even where beams are over a mete
   check_poster(motif, request, fitting.choose(motif, request) else panic("a frame fits"))
 }
 
-test "it's as exact on the largest sheet and on a tiny one, and for a single beam" {
+test "a poster is exact on the largest sheet and on a tiny one, and for a single beam" {
   motif = drawing.parse(each(samples.triangle, samples.star, "o---o", "o\n \\\n  o"))
   (size, band) = each(("10000x10000", "4999.9"), ("1x1.2", "0.4"))
   request = Request { ..request_for(size, "0", band, band), gap: each(0, 1), pitch: each(3, 4) }

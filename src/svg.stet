@@ -56,10 +56,10 @@ pub fn polygon(corners: [Spot], places: Places = 2) -> Text { polyline(corners, 
 
 pub data Figure { shapes: Html, bounds: Bounds }
 
-// Scales the figure to fit a frame, and centers it there.
-pub fn Figure.fitted(self, frame: Bounds) -> Html {
+// Scales the figure to fit a box, and centers it there.
+pub fn Figure.fitted(self, box: Bounds) -> Html {
   """
-    <svg x="{number(frame.left)}" y="{number(frame.top)}" width="{number(frame.width)}" height="{number(frame.height)}" viewBox="{@bounds.view_box()}">
+    <svg x="{number(box.left)}" y="{number(box.top)}" width="{number(box.width)}" height="{number(box.height)}" viewBox="{@bounds.view_box()}">
     {@shapes}
     </svg>
 

@@ -39,17 +39,17 @@ expect_text out 'Sheet 10000 x 10000 mm: 200 across, 200 down, beams 1.20 mm wid
 expect_text sheet/ornament.svg 'width="10000mm" height="10000mm"'
 cmp pixels/key.svg sheet/key.svg
 
+# They have that key in the boldest ink that they allow too, just under 2.5 of a beam's 10 pixels.
+expect_exit 0 "$PROGRAM" $largest --paper 10000x10000 --band 3000 --slack 3000 \
+  --ink-width 0.3 -o bold
+expect_text bold/ornament.svg 'stroke-width="2.49'
+cmp pixels/key.svg bold/key.svg
+
 # That key grows to hold its map, and it's also the key of the motif's drawing, in any colors.
 expect_text sheet/key.svg '<svg x="40" y="140" width="96000" '
 expect_exit 0 "$PROGRAM" generate --seed 5 --symmetry 6 --drawing five.txt -o five
 expect_exit 0 "$PROGRAM" draw five.txt --across 200 --down 200 --ink transparent -o five
 cmp pixels/key.svg five/key.svg
-
-# It's the same in the boldest ink that they allow, which is just under 2.5 of a beam's 10 pixels.
-expect_exit 0 "$PROGRAM" $largest --paper 10000x10000 --band 3000 --slack 3000 \
-  --ink-width 0.3 -o bold
-expect_text bold/ornament.svg 'stroke-width="2.49'
-cmp pixels/key.svg bold/key.svg
 
 # Frames that are far too large to build are still measured, and refused.
 expect_exit 2 "$PROGRAM" draw triangle.txt --gap 1000000 --length 1000000 --paper 10000x30 -o unmade
