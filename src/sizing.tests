@@ -44,6 +44,18 @@ test "a frame is fitted to a named sheet" with scenarios {
   })
 }
 
+test "README.md's first example prints what it shows" with scenarios {
+  with_tool(() => {
+    expect run_on_sheet("draw star.txt", "--paper A1", a1) == """
+      Sheet 594 x 841 mm: 8 across, 9 down, beams 4.51 mm wide.
+      Clear area 441.9 x 679.7 mm, centered.
+      Impossible: found 60 loops that can't close in space.
+      Loop 1, in 60 places: +3x +3y +3z = (3, 3, 3)
+
+      """
+  })
+}
+
 const landscape = Sheet { width: 594, height: 420, margin: 15, band: 80, slack: 4.2 }
 const star_on_landscape = """
   Sheet 594 x 420 mm: 9 across, 5 down, beams 3.95 mm wide.
