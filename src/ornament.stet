@@ -166,6 +166,12 @@ fn edges(picture: Picture) -> List<[Point; 2]> {
   })
 }
 
+fn face_paths(picture: Picture, places: svg.Places) -> List<Text> {
+  Axis.all.map(face => {
+    outlines(picture, face).map(corners => svg.polygon(corners.map(Spot.of), places)).join("")
+  })
+}
+
 // A design's shapes as path data, before they have colors. Every ornament is drawn by making one of
 // these and then coloring it. Making it is most of a run's work, so keep it to color it again.
 pub type Stencil {
@@ -182,10 +188,7 @@ pub fn Stencil.of(design: Network, pitch: Pitch, places: svg.Places = 2) -> Sten
   claim before picture.paint(network, cubes) { identical(network, design) and cubes == pitch }
 
   painted = picture.paint(design, pitch)
-  faces = Axis.all.map(face => {
-    outlines(painted, face).map(corners => svg.polygon(corners.map(Spot.of), places)).join("")
-  })
-
+  faces = face_paths(painted, places)
   lines = edges(painted).map(ends => ends.map(Spot.of))
   Stencil {
     design,
