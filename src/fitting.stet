@@ -36,7 +36,7 @@ pub data Span {
 // The frame's width and its height. A joint's cube reaches two columns and a row from its middle.
 fn spans(extent: Extent, layout: Layout, request: Request) -> (Span, Span) {
   pitch = request.pitch
-  scaled_ink = request.sheet.ink.scaled_percent() * (beam_width / 100)
+  scaled_ink = Int(request.sheet.ink.scaled_percent) * (beam_width / 100)
   (rightward, downward) = border.periods(extent, layout.gap)
   width = (i128(extent.right - extent.left) * pitch + 4) * column_width + scaled_ink
   height = (i128(extent.bottom - extent.top) * pitch + 2) * row_height + scaled_ink
@@ -57,7 +57,7 @@ fn Scale.is_below(self, other: Scale) -> Bool { @paper * other.art < other.paper
 pub data Frame { sheet: Sheet, layout: Layout, wide: Span, high: Span, scale: Scale }
 
 // What ink that isn't scaled adds to a frame, or to one of its sides: half a line at each end.
-fn fixed_ink(sheet: Sheet) -> Int { sheet.ink.fixed_width().units }
+fn fixed_ink(sheet: Sheet) -> Int { sheet.ink.fixed_width.units }
 
 // The length that's left for a span between the margins, along an edge of the sheet.
 fn room(sheet: Sheet, edge: Distance) -> Int { (edge - sheet.margin * 2).units - fixed_ink(sheet) }

@@ -80,7 +80,8 @@ fn drawn_size(design: Network, request: Request) -> [F64; 2] {
   image = Stencil.of(design, request.pitch).colored(Palette {}).document("")
   stroke = reading.measure(image, "stroke-width")
   ends = reading.inked(image).keys().flat_map(link => [link.from, link.to()]).map(svg.Spot.of)
-  bounds = svg.Bounds.around(ends, if request.sheet.ink is :usual { stroke / 2.0 } else { 0.0 })
+  bounds =
+    svg.Bounds.around(ends, if request.sheet.ink == paper.usual_ink { stroke / 2.0 } else { 0.0 })
   [bounds.width / 10.0, bounds.height / 10.0]
 }
 
@@ -92,7 +93,7 @@ fn model_choice(motif: Network, request: Request) -> Modeled? {
   Request { sheet, gap, .. } = request
   one = drawn_size(motif, request)
   two = drawn_size(border.repeat(motif, Layout { across: 2, down: 2, gap }), request)
-  ink = if sheet.ink is :given(width) { F64(width.length) } else { 0.0 }
+  ink = F64(sheet.ink.fixed_width)
   edges = [F64(sheet.width), F64(sheet.height)]
   (margin, band, slack) = (F64(sheet.margin), F64(sheet.band), F64(sheet.slack))
   var fitting = List<Modeled>()

@@ -14,9 +14,9 @@ import ./space
 import ./svg { Bounds, Figure, Spot }
 
 // The part of a line's width that's scaled with the beams, in pixels.
-pub fn scaled_width(ink: Ink) -> F64 { F64(ink.scaled_percent()) * svg.cube_edge / 100.0 }
+pub fn scaled_width(ink: Ink) -> F64 { F64(ink.scaled_percent) * svg.cube_edge / 100.0 }
 
-const usual_line_width = scaled_width(:usual)
+const usual_line_width = scaled_width(paper.usual_ink)
 
 pub data Palette {
   light: Color = colors.rgb(0xf6, 0xdf, 0xb2),

@@ -91,21 +91,16 @@ pub Format is FromText {
 
 // How wide the edges print. A line's width is the sum of a part that's scaled with the beams and a
 // part that's fixed, so the code that measures or draws it needn't ask which ink it has.
-pub type Ink = usual | given(InkWidth)
-
-// The scaled part, as a percentage of a beam's width.
-pub fn Ink.scaled_percent(self) -> Int {
-  match self {
-    :usual => 6
-    :given(_) => 0
-  }
+pub data Ink {
+  scaled_percent: u8,  // of a beam's width
+  fixed_width: Distance,
 }
 
-pub fn Ink.fixed_width(self) -> Distance {
-  match self {
-    :usual => 0
-    :given(width) => width.length
-  }
+pub const usual_ink = Ink { scaled_percent: 6, fixed_width: 0 }
+
+fn ink_for(ink_width: InkWidth?) -> Ink {
+  given = ink_width else return usual_ink
+  Ink { scaled_percent: 0, fixed_width: given.length }
 }
 
 pub data Sheet {
@@ -114,10 +109,10 @@ pub data Sheet {
   margin: Distance,  // the blank edge all round
   band: Distance,    // how far inward from the margin the frame may reach
   slack: Distance,   // how far short of the margin the frame may stop
-  ink: Ink = :usual,
+  ink: Ink = usual_ink,
 }
   where (margin + band) * 2 < min(width, height)
-    and margin * 2 + ink.fixed_width() < min(width, height)
+    and margin * 2 + ink.fixed_width < min(width, height)
 
 pub type SheetError =
   | no_middle  // the margin and the band reach the middle of the sheet
@@ -135,9 +130,9 @@ pub fn Format.sheet(
   shorter = min(width, height)
   blank = margin?.length else 10
   reach = band?.length else shorter.div(8, :floor)
-  ink: Ink = if ink_width is some(given) { :given(given) } else { :usual }
+  ink = ink_for(ink_width)
   if (blank + reach) * 2 >= shorter { fail SheetError.no_middle }
-  if blank * 2 + ink.fixed_width() >= shorter { fail SheetError.all_ink }
+  if blank * 2 + ink.fixed_width >= shorter { fail SheetError.all_ink }
   Sheet {
     width,
     height,

@@ -76,9 +76,8 @@ test "the default band and slack are exact shares of the shorter side" {
 test "ink has to be narrower than the room between the margins" {
   size = each("25x300", "300x25")
   usual = sheet_of(size, band: "1")
-  expect usual.ink == :usual
-  expect sheet_of(size, band: "1", ink: "4.99")
-    == Sheet { ..usual, ink: :given(InkWidth { length: 4.99 }) }
+  expect usual.ink == usual_ink
+  expect sheet_of(size, band: "1", ink: "4.99") == Sheet { ..usual, ink: samples.given_ink(4.99) }
   expect sheet_of(size, band: "1", ink: "5") fails :all_ink
 }
 

@@ -15,7 +15,7 @@ pub fn draw(design: Network, pitch: Pitch, palette: Palette, frame: Frame) -> Te
   claim before Stencil.of(network, cubes, _) { identical(network, design) and cubes == pitch }
 
   ink = frame.sheet.ink
-  line_width = ornament.scaled_width(ink) + frame.in_beams(ink.fixed_width()) * svg.cube_edge
+  line_width = ornament.scaled_width(ink) + frame.in_beams(ink.fixed_width) * svg.cube_edge
   art = Stencil.of(design, pitch, places).colored(palette, line_width)
   width = frame.in_beams(frame.sheet.width) * svg.cube_edge
   height = frame.in_beams(frame.sheet.height) * svg.cube_edge

@@ -44,10 +44,10 @@ pub fn check_sheet(image: Str, printed: Str, sheet: Sheet) {
 
   // The ink has the width that was given, or else 6% of a beam's.
   stroke = reading.measure(image, "stroke-width")
-  if sheet.ink is :given(given) {
-    expect (scale * stroke - F64(given.length)).abs() < tolerance
-  } else {
+  if sheet.ink == paper.usual_ink {
     expect stroke == 0.6
+  } else {
+    expect (scale * stroke - F64(sheet.ink.fixed_width)).abs() < tolerance
   }
 
   ink = scale * stroke / 2.0

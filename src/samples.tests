@@ -3,7 +3,7 @@ import random
 import ./fitting { Count, Request }
 import ./grid { Axis, Point }
 import ./network { Link, Network }
-import ./paper { Format, Ink, InkWidth, Margin, Measure, Millimeters, Sheet }
+import ./paper { Distance, Format, Ink, InkWidth, Margin, Measure, Millimeters, Sheet }
 
 pub const triangle: Str = embed "../examples/triangle.txt"
 pub const window: Str = embed "../examples/window.txt"
@@ -44,9 +44,7 @@ pub fn shifted(part: Network, offset: Point) -> Network {
   }
 }
 
-fn ink_width_of(text: Str) -> InkWidth { InkWidth.read(text) else panic("not an ink width") }
-
-pub fn given_ink(width: Str) -> Ink { :given(ink_width_of(width)) }
+pub fn given_ink(width: Distance) -> Ink { Ink { scaled_percent: 0, fixed_width: width } }
 
 // Reads a sheet as the command line would. An option that's empty is left out.
 pub fn sheet_of(
@@ -57,7 +55,7 @@ pub fn sheet_of(
   ink: Str = "",
 ) -> Sheet {
   format = Format.read(size) else panic("not a size")
-  ink_width = if ink.is_empty() { none } else { ink_width_of(ink) }
+  ink_width = if ink.is_empty() { none } else { InkWidth.read(ink) else panic("not an ink width") }
   format.sheet(Margin.read(margin), Measure.read(band), Measure.read(slack), ink_width)
 }
 
@@ -80,11 +78,16 @@ pub fn request_for(
 pub type InkHundredths = Int where 5 <= it <= 500
 
 pub fn ink_in_hundredths(hundredths: InkHundredths) -> Ink {
-  :given(InkWidth { length: Millimeters.units(100 * hundredths) })
+  given_ink(Millimeters.units(100 * hundredths))
 }
 
 // The lengths are in proportion to each other, so that a frame fits about as often as not.
-pub fn random_request(seed: Int, gap: SmallGap, pitch: SmallPitch, ink: Ink = :usual) -> Request {
+pub fn random_request(
+  seed: Int,
+  gap: SmallGap,
+  pitch: SmallPitch,
+  ink: Ink = paper.usual_ink,
+) -> Request {
   var rng = random.new(seed)
   shorter = 100 + rng.below(30_000)
   longer = shorter + rng.below(2 * shorter)

@@ -24,11 +24,8 @@ pub spec fn is_asked_for(request: Request, options: Options) -> Bool {
   options.paper is some(format)
     and format.sheet(options.margin, options.band, options.slack, options.ink_width) returns sheet
     and request.sheet == sheet
-    and (if sheet.ink is :given(width) {
-      options.ink_width == width
-    } else {
-      options.ink_width is none
-    })
+    and sheet.ink.fixed_width == (options.ink_width?.length else 0)
+    and (sheet.ink.scaled_percent == 0) == (options.ink_width is not none)
     and request.across == options.across
     and request.down == options.down
     and request.gap == options.gap
@@ -63,9 +60,8 @@ pub fn request_for(options: Options) -> Request? {
 }
 
 // If no frame fits, the message names --ink-width just if that was given.
-table no_frame_in(ink: Ink) -> Misfit {
-  :usual    => :no_frame
-  :given(_) => :no_frame_for_ink
+fn no_frame_in(ink: Ink) -> Misfit {
+  if ink == paper.usual_ink { :no_frame } else { :no_frame_for_ink }
 }
 
 pub fn frame_for(motif: Network, request: Request) -> Frame {

@@ -136,7 +136,7 @@ test "both counts are kept, and transparent ink takes as much room as any" with 
 // The next three widths are so near the usual ones that the same sizes are printed.
 test "the artist chooses the width of the ink" with scenarios {
   with_tool(() => {
-    sheet = Sheet { ..a1, ink: given_ink("0.35") }
+    sheet = Sheet { ..a1, ink: given_ink(0.35) }
     expect run_on_sheet("draw -", "--paper A1 --ink-width 0.35", sheet, samples.triangle)
       == triangle_on_a1
   })
@@ -144,7 +144,7 @@ test "the artist chooses the width of the ink" with scenarios {
 
 test "ink of a given width keeps its color" with scenarios {
   with_tool(() => {
-    sheet = Sheet { ..landscape, ink: given_ink("0.22") }
+    sheet = Sheet { ..landscape, ink: given_ink(0.22) }
     options = "--paper 594x420 --margin 15 --band 80 --ink-width 0.22"
     expect run_on_sheet("draw - --ink black", options, sheet, samples.star) == star_on_landscape
     expect reading.colors(saved("art/ornament.svg"))[3] == "#000000"
@@ -153,7 +153,7 @@ test "ink of a given width keeps its color" with scenarios {
 
 test "a generated motif takes an ink width too" with scenarios {
   with_tool(() => {
-    sheet = Sheet { ..a2, ink: given_ink("0.25") }
+    sheet = Sheet { ..a2, ink: given_ink(0.25) }
     recipe = "generate --seed 3 --symmetry 6 --radius 3 --length 3"
     expect run_on_sheet(recipe, "--paper A2 --ink-width 0.25", sheet) == rosette_on_a2
   })
@@ -162,8 +162,8 @@ test "a generated motif takes an ink width too" with scenarios {
 test "bold or fine, the ink just touches the margin, and the sizes allow for it" with scenarios {
   with_tool(() => {
     sheet = Sheet { width: 594, height: 841, margin: 0, band: 74.25, slack: 5.94 }
-    ink = each("0.05", "1.5")
-    options = "--paper A1 --margin 0 --ink-width {ink}"
+    ink = each<paper.Distance>(0.05, 1.5)
+    options = "--paper A1 --margin 0 --ink-width {paper.shortest_text(ink)}"
     _ = run_on_sheet("draw triangle.txt", options, Sheet { ..sheet, ink: given_ink(ink) })
   })
 }
@@ -172,18 +172,14 @@ test "ink that's exactly a quarter of a beam is printed" with scenarios {
   with_tool(() => {
     sheet = Sheet { width: 242.5, height: 250, margin: 10, band: 110, slack: 70 }
     options = "--paper 242.5x250 --across 2 --down 2 --band 110 --slack 70 --ink-width 2.5"
-    expect run_on_sheet(
-      "draw -",
-      options,
-      Sheet { ..sheet, ink: given_ink("2.5") },
-      samples.triangle,
-    ) == """
-      Sheet 242.5 x 250 mm: 2 across, 2 down, beams 10.00 mm wide.
-      Clear area 17.5 x 49.4 mm, centered.
-      Impossible: found 6 loops that can't close in space.
-      Loop 1, in 6 places: +2x +2y +2z = (2, 2, 2)
+    expect run_on_sheet("draw -", options, Sheet { ..sheet, ink: given_ink(2.5) }, samples.triangle)
+      == """
+        Sheet 242.5 x 250 mm: 2 across, 2 down, beams 10.00 mm wide.
+        Clear area 17.5 x 49.4 mm, centered.
+        Impossible: found 6 loops that can't close in space.
+        Loop 1, in 6 places: +2x +2y +2z = (2, 2, 2)
 
-      """
+        """
   })
 }
 

@@ -5,9 +5,7 @@ part of fitting
 spec fn scaled(frame: Frame, distance: Distance) -> Int { 2 * frame.scale.art * distance.units }
 
 // How far ink of a given width spreads to each side of an edge. The usual ink is in the spans.
-spec fn spread(frame: Frame) -> Int {
-  if frame.sheet.ink is :given(width) { frame.scale.art * width.length.units } else { 0 }
-}
+spec fn spread(frame: Frame) -> Int { frame.scale.art * frame.sheet.ink.fixed_width.units }
 
 // Where the ink of a centered frame begins, and where it ends.
 spec fn outer_edge(frame: Frame, length: Distance, span: Span) -> Int {
